@@ -1,0 +1,36 @@
+// What's in the equipment room before the session begins.
+import idmap { Id, NamedIdMap }
+import unicode
+import ./stock { Length, Millimetres }
+import ./trays { Tray, Trays }
+
+// Fiber from the port's panel joins the trays at `tray_point`, after `drop_mm`.
+pub data Port { label: Text, is_lit: Bool, tray_point: Text, drop_mm: Millimetres }
+
+pub type PortId = Id<Port>
+
+pub type Room {
+  // Each is named by its label's `name_key`, so that one port can't be listed under two spellings.
+  pub readonly ports: NamedIdMap<Text, Port> = NamedIdMap.new(),
+  pub readonly trays: Trays,
+  pub readonly stock_mm: List<Length>,
+  // The slack at each end of a jumper.
+  pub readonly slack_mm: Millimetres,
+}
+
+pub data LabelTaken { label: Text }
+
+pub fn Room.new(trays: [Tray], stock_mm: [Length], slack_mm: Millimetres) -> Room {
+  Room { trays: Trays.new(trays), stock_mm, slack_mm }
+}
+
+pub fn Room.add_port(edit self, port: Port) {
+  _ = @ports.add(unicode.name_key(port.label), port) else fail LabelTaken { label: port.label }
+}
+
+// Returns the port that has exactly this label, in any case.
+pub fn Room.find(self, label: Str) -> PortId? {
+  claim if result is some(id) { @ports.has(id) }
+
+  @ports.find(unicode.name_key(label))
+}

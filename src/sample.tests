@@ -1,0 +1,28 @@
+// A small room for the tests of every module.
+import ./plan_file
+import ./room { PortId, Room }
+
+// R1 to R2 takes exactly a 3,000 mm jumper, and R2 to R3 one of 10,000 mm. R1 to R3 needs a
+// millimetre more than that, and no tray leads to R4.
+pub const plan_text = """
+  \{
+    "slack_mm": 250,
+    "stock_mm": [5000, 2000, 10000, 3000],
+    "trays": [
+      \{"from": "R1", "to": "R2", "length_mm": 1200},
+      \{"from": "R2", "to": "R3", "length_mm": 7201}
+    ],
+    "panels": [
+      \{"name": "R1-PP1", "tray_point": "R1", "drop_mm": 600, "ports": ["P1", "P2", "P3", "P10"], "lit": ["P1"]},
+      \{"name": "R2-PP1", "tray_point": "R2", "drop_mm": 700, "ports": ["P1", "P2", "P3"], "lit": ["P3"]},
+      \{"name": "R3-PP1", "tray_point": "R3", "drop_mm": 500, "ports": ["P1"], "lit": []},
+      \{"name": "R4-PP1", "tray_point": "R4", "drop_mm": 500, "ports": ["P1"], "lit": []}
+    ]
+  }
+  """
+
+pub fn sample_room() -> Room {
+  plan_file.parse(plan_text) catch e { panic("{e.reason}") }
+}
+
+pub fn port_id(room: Room, label: Str) -> PortId { room.find(label) else panic("no such port") }
