@@ -14,6 +14,8 @@ pub data Jumper {
   length_mm: Length,
 }
 
+pub spec fn Jumper.has_end(self, port: PortId) -> Bool { port == @first or port == @second }
+
 pub type Refusal = no_route | out_of_reach(needed_mm: Int)
 
 // Returns the shortest stock jumper that joins these ports, whether or not they're free.

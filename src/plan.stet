@@ -1,0 +1,97 @@
+// The jumpers that the technician has accepted in this session.
+import idmap { Groups, Id, IdMap }
+import ./jumper { Jumper, fits }
+import ./room { Port, PortId, Room }
+
+pub type Plan {
+  // This is frozen because the screen copies its state at every key.
+  pub readonly room: Frozen<Room>,
+  // Only the last is ever removed, so `values` stays in the order in which they were accepted.
+  pub readonly jumpers: IdMap<Jumper> = IdMap.new(),
+  ends: Groups<Jumper, Port> = Groups.new(),
+}
+  // No link names a port or a jumper that isn't there.
+  claim @ends.joins(@jumpers, @room.ports.by_id)
+
+  // A jumper is linked to its two ports, and to no others.
+  claim every id: Id<Jumper> {
+    if @jumpers.get(id) is some(planned) {
+      every port: PortId { (@ends.owner_of(port) == id) == planned.has_end(port) }
+    }
+  }
+
+  claim every id: Id<Jumper> {
+    if @jumpers.get(id) is some(planned) { is_sound(@room, planned) }
+  }
+
+// Whether the jumper is the right length, and joins two different ports that aren't lit.
+pub spec fn is_sound(room: Room, planned: Jumper) -> Bool {
+  fits(room, planned)
+    and planned.first != planned.second
+    and not room.ports.at(planned.first).is_lit
+    and not room.ports.at(planned.second).is_lit
+}
+
+pub fn Plan.new(take room: Room) -> Plan {
+  claim result.jumpers.values.is_empty()
+
+  Plan { room: Frozen.of(room) }
+}
+
+// Whether this is one of the room's ports, and is neither lit nor in the plan.
+pub fn Plan.is_free(self, port: PortId) -> Bool {
+  claim result
+    == (@room.ports.get(port)?.is_lit == false
+      and every planned in @jumpers.values { not planned.has_end(port) })
+
+  proof every_jumper_has_an_id(@jumpers)
+  @room.ports.get(port) is some(found) and not found.is_lit and @ends.owner_of(port) is none
+}
+
+pub spec fn Plan.can_accept(self, proposed: Jumper) -> Bool {
+  is_sound(@room, proposed) and @is_free(proposed.first) and @is_free(proposed.second)
+}
+
+pub fn Plan.accept(edit self, proposed: Jumper) {
+  proved require @can_accept(proposed)
+  claim @jumpers.values == old @jumpers.values + [proposed]
+
+  id = @jumpers.add(proposed)
+  @ends.put(id, proposed.first)
+  @ends.put(id, proposed.second)
+}
+
+// Takes back the last jumper and returns it, or returns none if the plan is empty.
+pub fn Plan.undo(edit self) -> Jumper? {
+  claim match result {
+    none => (old @jumpers.values).is_empty() and @jumpers.values.is_empty()
+    some(undone) => old @jumpers.values == @jumpers.values + [undone]
+      and @is_free(undone.first)
+      and @is_free(undone.second)
+  }
+
+  if @jumpers.size() == 0 { return none }
+  last = @jumpers.id_at(@jumpers.size() - 1)
+  _ = @ends.remove_owner(last)
+  @jumpers.remove(last)
+}
+
+// The rules for a whole plan, in terms of the list that the screen and the work order show.
+pub proof fn is_safe_to_patch(plan: Plan) {
+  claim every planned in plan.jumpers.values { is_sound(plan.room, planned) }
+  claim every later in 0..plan.jumpers.size() {
+    every earlier in 0..later {
+      not plan.jumpers.values[earlier].has_end(plan.jumpers.values[later].first)
+        and not plan.jumpers.values[earlier].has_end(plan.jumpers.values[later].second)
+    }
+  }
+
+  every_jumper_has_an_id(plan.jumpers)
+}
+
+// The claims on Plan go by id, and this carries them over to positions in `values`.
+proof fn every_jumper_has_an_id(jumpers: IdMap<Jumper>) {
+  claim every at, planned in jumpers.values {
+    jumpers.get(jumpers.id_at(at)) == planned and jumpers.position_of(jumpers.id_at(at)) == at
+  }
+}
