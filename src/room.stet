@@ -1,6 +1,7 @@
 // What's in the equipment room before the session begins.
 import idmap { Id, NamedIdMap }
 import unicode
+import extra/fuzzy
 import ./stock { Length, Millimetres }
 import ./trays { Tray, Trays }
 
@@ -12,11 +13,14 @@ pub type PortId = Id<Port>
 pub type Room {
   // Each is named by its label's `name_key`, so that one port can't be listed under two spellings.
   pub readonly ports: NamedIdMap<Text, Port> = NamedIdMap.new(),
+  // The ports' labels in the same order, as one list for the fuzzy search.
+  labels: List<Text> = [],
   pub readonly trays: Trays,
   pub readonly stock_mm: List<Length>,
   // The slack at each end of a jumper.
   pub readonly slack_mm: Millimetres,
 }
+  claim @labels == @ports.by_id.values.map(port => port.label)
 
 pub data LabelTaken { label: Text }
 
@@ -26,6 +30,7 @@ pub fn Room.new(trays: [Tray], stock_mm: [Length], slack_mm: Millimetres) -> Roo
 
 pub fn Room.add_port(edit self, port: Port) {
   _ = @ports.add(unicode.name_key(port.label), port) else fail LabelTaken { label: port.label }
+  @labels.push(port.label)
 }
 
 // Returns the port that has exactly this label, in any case.
@@ -34,3 +39,14 @@ pub fn Room.find(self, label: Str) -> PortId? {
 
   @ports.find(unicode.name_key(label))
 }
+
+// Returns every port whose label matches what's typed, lit or not, with the best match first.
+pub fn Room.search(self, typed: Str) -> List<PortId> {
+  query(typed).best_match_indexes(@labels, @labels.size).map(at => @ports.by_id.id_at(at))
+}
+
+// Returns the byte offset of each character in `label` that matches what's typed.
+pub fn matched_offsets(label: Str, typed: Str) -> List<Size> { query(typed).match_offsets(label) }
+
+// With a capital in it, a query would match by case, and "R12 pp3" would find nothing.
+fn query(typed: Str) -> fuzzy.Query { fuzzy.query(unicode.lower_simple(typed)) }

@@ -1,0 +1,42 @@
+import ./sample { sample_room }
+
+fn found(room: Room, typed: Str) -> List<Text> {
+  room.search(typed).map(port => copy room.ports.at(port).label)
+}
+
+fn room_with(labels: [Text]) -> Room {
+  var room = Room.new([], [], 0)
+  for label in labels {
+    room.add_port(Port { label, is_lit: false, tray_point: "A", drop_mm: 0 })
+  }
+
+  room
+}
+
+test "with nothing typed, every port is found in the plan file's order" {
+  room = sample_room()
+  expect room.search("") == room.ports.by_id.ids()
+}
+
+test "fragments match in any case and any order" {
+  expect found(sample_room(), each("r2p3", "R2 p3", "p3 r2", " R2-pp1-P3 ")) == ["R2-PP1-P3"]
+  expect found(room_with(["ÉTAGE-1", "HALL-1"]), each("étage", "Étage", "etage")) == ["ÉTAGE-1"]
+  expect found(sample_room(), "r9").is_empty()
+}
+
+test "a whole label comes first among those that it matches" {
+  var labels = List<Text>()
+  for rack in [112, 21, 12, 2, 1] {
+    for panel in [11, 2, 1] {
+      for port in [21, 17, 12, 11, 7, 2, 1] { labels.push("R{rack}-PP{panel}-P{port}") }
+    }
+  }
+
+  room = room_with(labels)
+  for label in labels { expect found(room, label)[0] == label }
+}
+
+test "the offsets are those of the letters that were typed" {
+  expect matched_offsets("R12-PP3-P17", "R12 17") == [0, 1, 2, 9, 10]
+  expect matched_offsets("R12-PP3-P17", "").is_empty()
+}
