@@ -1,0 +1,64 @@
+#!/usr/bin/env python3
+"""Types into the built program, $PROGRAM, on a pseudo-terminal, in a room of 96,000 ports."""
+import fcntl
+import json
+import os
+import pty
+import select
+import struct
+import subprocess
+import termios
+
+RACKS, PANELS, PORTS = range(1, 201), range(1, 11), range(1, 49)
+QUIT = b"\x11"
+
+with open("room.json", "w") as file:
+    json.dump({
+        "slack_mm": 300,
+        "stock_mm": [2000, 5000, 10000, 50000],
+        "trays": [{"from": f"R{rack - 1}", "to": f"R{rack}", "length_mm": 600} for rack in RACKS[1:]],
+        "panels": [
+            {
+                "name": f"R{rack}-PP{panel}",
+                "tray_point": f"R{rack}",
+                "drop_mm": 100 * panel,
+                "ports": [f"P{port}" for port in PORTS],
+                "lit": [f"P{port}" for port in PORTS if port % 4 == 0],
+            }
+            for rack in RACKS
+            for panel in PANELS
+        ],
+    }, file)
+
+keyboard, terminal = pty.openpty()
+fcntl.ioctl(terminal, termios.TIOCSWINSZ, struct.pack("4H", 24, 80, 0, 0))
+program = subprocess.Popen([os.environ["PROGRAM"], "room.json"], stdin=terminal, stdout=terminal)
+os.close(terminal)
+
+
+def read():
+    assert select.select([keyboard], [], [], 30)[0], "the program has stopped drawing"
+    try:
+        return os.read(keyboard, 65536)
+    except OSError:
+        return b""  # On Linux, this is how a read says that the program has closed the terminal.
+
+
+def press(keys, expected):
+    os.write(keyboard, keys)
+    drawn = b""
+    while expected not in drawn:
+        more = read()
+        assert more, f"the program ended without showing {expected}"
+        drawn += more
+
+
+try:
+    press(b"", b"72,000 free ports")
+    press(b"r200-pp10-p47", b"1 free port")
+    os.write(keyboard, QUIT)
+    while read():
+        pass
+    assert program.wait() == 0
+finally:
+    program.kill()
