@@ -1,16 +1,76 @@
 // The state of the screen, and what the technician can do to it.
+import ./jumper { Jumper, Refusal }
 import ./picker { Picker }
-import ./room { Room }
+import ./room { PortId, Room }
+import ./wording { mm }
+
+// What came of the technician's last action.
+pub type Notice = done(Text) | problem(Text)
 
 pub data App {
   picker: Picker,
   // A position in the picker's offered ports, or 0 if there are none.
   selected: Size = 0,
+  notice: Notice? = none,
 }
 
 pub fn App.new(take room: Room) -> App { App { picker: Picker.new(room) } }
 
+pub fn App.label(self, port: PortId) -> Str { @picker.plan.room.label(port) }
+
+pub fn App.ends(self, jumper: Jumper) -> Text {
+  "{@label(jumper.first)} to {@label(jumper.second)}"
+}
+
 pub fn App.search(edit self, typed: Str) {
   @picker.search(typed)
-  @selected = 0
+  @start_list()
 }
+
+pub fn App.choose_selected(edit self) {
+  port = @picker.offered.get(@selected) else {
+    @notice = :problem("No free port matches.")
+    return
+  }
+
+  @picker.choose(@selected) catch refusal {
+    @notice = :problem("Refused {@label(port)}: {explain(refusal, @picker.plan.room)}")
+    return
+  }
+
+  // Behind a proposal the list stays as it is, in case the technician goes back.
+  if @picker.proposal is none { @start_list() } else { @notice = none }
+}
+
+fn explain(refusal: Refusal, room: Room) -> Text {
+  match (refusal, room.stock_mm.max()) {
+    (:no_route, _) => "no tray route leads there from the first end."
+    (:out_of_reach(needed_mm), some(longest)) =>
+      "it needs {mm(needed_mm)}, and the longest in stock is {mm(longest)}."
+    (:out_of_reach(needed_mm), none) => "it needs {mm(needed_mm)}, and there are no stock lengths."
+  }
+}
+
+pub fn App.accept(edit self, proposal: Jumper) {
+  @picker.accept()
+  @start_list()
+  @notice = :done("Added {@ends(proposal)}, {mm(proposal.length_mm)}.")
+}
+
+pub fn App.go_back(edit self) {
+  if @picker.proposal is none { @start_list() }
+  @picker.go_back()
+}
+
+pub fn App.undo(edit self) {
+  undone = @picker.undo() else {
+    @notice = :problem("There's no jumper to undo.")
+    return
+  }
+
+  @start_list()
+  @notice = :done("Took back {@ends(undone)}.")
+}
+
+// When the offered ports change, the selection returns to the best match.
+fn App.start_list(edit self) { (@selected, @notice) = (0, none) }

@@ -1,6 +1,6 @@
 import ./sample { sample_room }
 
-fn Picker.label(self, port: PortId) -> Text { @plan.room.ports.at(port).label }
+fn Picker.label(self, port: PortId) -> Text { @plan.room.label(port) }
 
 fn Picker.offered_labels(self) -> List<Text> { @offered.map(port => @label(port)) }
 

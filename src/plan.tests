@@ -6,7 +6,7 @@ fn Plan.add(edit self, first: Str, second: Str) {
 
 fn Plan.taken_labels(self) -> List<Text> {
   taken = @room.ports.by_id.ids().filter(port => not @is_free(port))
-  taken.map(port => copy @room.ports.at(port).label)
+  taken.map(port => copy @room.label(port))
 }
 
 test "at first, only the lit ports are taken" {

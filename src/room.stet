@@ -40,6 +40,8 @@ pub fn Room.find(self, label: Str) -> PortId? {
   @ports.find(unicode.name_key(label))
 }
 
+pub fn Room.label(self, port: PortId) -> Str { @ports.at(port).label }
+
 // Returns every port whose label matches what's typed, lit or not, with the best match first.
 pub fn Room.search(self, typed: Str) -> List<PortId> {
   query(typed).best_match_indexes(@labels, @labels.size).map(at => @ports.by_id.id_at(at))

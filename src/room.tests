@@ -1,7 +1,7 @@
 import ./sample { sample_room }
 
 fn found(room: Room, typed: Str) -> List<Text> {
-  room.search(typed).map(port => copy room.ports.at(port).label)
+  room.search(typed).map(port => copy room.label(port))
 }
 
 fn room_with(labels: [Text]) -> Room {

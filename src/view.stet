@@ -2,37 +2,96 @@
 import unicode
 import extra/term_ui as ui
 import extra/tui { Run, Style }
-import ./app { App }
+import ./app { App, Notice }
+import ./jumper { Jumper }
 import ./room { matched_offsets }
+import ./wording { along, mm }
 
 // The underline shows on a terminal with no colors.
 const matched = Style { color: :yellow, bold: true, underline: true }
 const muted = Style { dim: true }
+const strong = Style { color: :green, bold: true }
+const max_route_columns = 160
 
 // This runs again after every key, so change the state only inside a handler.
 pub fn show(edit app: App) {
-  ports_panel(edit app)
+  ui.row(height: :fill, () => {
+    ports_panel(edit app)
+    plan_panel(app)
+  })
+
+  notice_line(app.notice)
+  if ui.is_pressed(:escape, help: "back") { app.go_back() }
+  if ui.is_pressed(:char('z'), mods: :ctrl, help: "undo") { app.undo() }
   if ui.is_pressed(:char('q'), mods: :ctrl, help: "quit") { ui.quit() }
   ui.key_help()
+  if app.picker.proposal is some(proposal) { proposal_dialog(edit app, proposal) }
 }
 
 fn ports_panel(edit app: App) {
-  ui.panel("First end", width: :fill, height: :fill, padding: (1, 0), () => {
-    var typed = copy app.picker.typed
-    _ = ui.text_input("search", edit typed, placeholder: "Type part of a label")
-    if typed != app.picker.typed { app.search(typed) }
+  title = if app.picker.first is some(first) {
+    "Second end, from {app.label(first)}"
+  } else {
+    "First end"
+  }
 
-    ui.label(app.picker.offered.size.with_noun("free port"), style: muted)
-    app.selected = ui.list(
-      "ports",
-      app.picker.offered.size,
-      app.selected,
-      takes_focus: false,
-      at => {
-        port = app.picker.plan.room.ports.at(app.picker.offered[at])
-        ui.styled_text(highlighted(port.label, app.picker.typed), wraps: false)
-      },
-    )
+  ui.panel(title, width: :weighted(4), padding: (1, 0), () => {
+    var typed = copy app.picker.typed
+    is_entered =
+      ui.text_input("search", edit typed, placeholder: "Type part of a label, then Enter")
+    if typed != app.picker.typed { app.search(typed) }
+    if is_entered { app.choose_selected() }
+
+    offered = app.picker.offered[..]
+    ui.label(offered.size.with_noun("free port"), style: muted)
+    app.selected = ui.list("ports", offered.size, app.selected, takes_focus: false, at => {
+      ui.styled_text(highlighted(app.label(offered[at]), app.picker.typed), wraps: false)
+    })
+  })
+}
+
+fn plan_panel(app: App) {
+  jumpers = app.picker.plan.jumpers.values[..]
+  ui.panel("Plan: {jumpers.size.with_noun("jumper")}", width: :weighted(5), padding: (1, 0), () => {
+    ui.scroll_list("plan", jumpers.size, follows_end: true, at => ui.row(gap: 1, () => {
+      ui.text(app.ends(jumpers[at]), width: :fill)
+      ui.label(mm(jumpers[at].length_mm), style: strong)
+    }))
+  })
+}
+
+fn notice_line(notice: Notice?) {
+  match notice {
+    some(:done(message)) => ui.text(message, style: Style { color: :green })
+    some(:problem(message)) => ui.text(message, style: Style { color: :red, bold: true })
+    none => ui.label("")
+  }
+}
+
+fn proposal_dialog(edit app: App, proposal: Jumper) {
+  ui.dialog("proposal", "Add this jumper?", width: :fixed(60), () => {
+    ui.column(padding: (1, 1), () => {
+      fact("From", app.label(proposal.first))
+      fact("To", app.label(proposal.second))
+      fact("Tray path", mm(proposal.path_mm))
+      fact("Slack", "{mm(app.picker.plan.room.slack_mm)} at each end")
+      fact("Needs", mm(proposal.needed_mm))
+      fact("Jumper", mm(proposal.length_mm), style: strong)
+
+      // The work order has the whole route. Here a long one would push the keys off the screen.
+      fact("Route", unicode.truncate(along(proposal.route), max_route_columns))
+    })
+
+    if ui.is_pressed(:enter, help: "accept") { app.accept(proposal) }
+    if ui.is_pressed(:escape, help: "back") { app.go_back() }
+    ui.key_help()
+  })
+}
+
+fn fact(name: Str, value: Str, style: Style = Style {}) {
+  ui.row(() => {
+    ui.label(name, style: muted, width: :fixed(11))
+    ui.text(value, style: style, width: :fill)
   })
 }
 

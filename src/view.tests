@@ -3,6 +3,11 @@ import extra/tui { Frame }
 import ./sample { sample_room }
 
 const down = "\x1b[B"
+const escape = "\x1b"
+const undo = "\x1a"
+
+// Chooses R1-PP1-P2 and R2-PP1-P1.
+const pair = "r1 p2\rr2-\r"
 
 type Desk { app: App, session: ui.Session }
 
@@ -46,4 +51,72 @@ test "the arrows move the selection, and typing puts it back on the best match" 
 
 test "highlighting doesn't change a label" (label: Text, typed: Text) {
   expect highlighted(label, typed).map(run => copy run.text).join("") == label
+}
+
+test "after the first end, the list starts again without it" {
+  screen = screen_after("r1 p2\r").text()
+  expect screen.contains("Second end, from R1-PP1-P2") and screen.count("R1-PP1-P2") == 1
+  expect screen.contains("6 free ports")
+}
+
+test "Enter chooses the selected port" {
+  expect screen_after("r1-{down}{down}\r").text().contains("from R1-PP1-P10")
+}
+
+test "the proposal names both ends, the tray path and the jumper" {
+  screen = screen_after("r1 p2\rr1 p3\r").text()
+  expect screen.contains(
+    each(
+      "From       R1-PP1-P2",
+      "To         R1-PP1-P3",
+      "Tray path  1,200 mm",
+      "Slack      250 mm at each end",
+      "Needs      1,700 mm",
+      "Jumper     2,000 mm",
+    )
+  )
+  expect screen_after(pair).text().contains("Route      R1 > R2")
+}
+
+test "Enter adds the proposal to the plan" {
+  screen = screen_after("{pair}\r").text()
+  expect screen.contains("Plan: 1 jumper") and screen.contains("5 free ports")
+  expect screen.contains("Added R1-PP1-P2 to R2-PP1-P1, 3,000 mm.") and screen.contains("First end")
+}
+
+test "Esc declines the proposal, and the list is as it was" {
+  frame = screen_after("r1 p2\rr2-{down}\r{escape}")
+  expect frame.text().contains("Plan: 0 jumpers") and frame.text().contains("Second end")
+  expect ui.highlighted_text(frame).trim() == "R2-PP1-P2"
+}
+
+test "a refusal says why" {
+  expect screen_after("r1 p2\rr3-\r")
+    .text()
+    .contains("Refused R3-PP1-P1: it needs 10,001 mm, and the longest in stock is 10,000 mm.")
+  expect screen_after("r1 p2\rr4-\r").text().contains("Refused R4-PP1-P1: no tray route")
+  expect screen_after("nothing\r").text().contains("No free port matches.")
+}
+
+test "Ctrl-Z takes back the last jumper" {
+  screen = screen_after("{pair}\r{undo}").text()
+  expect screen.contains("Took back R1-PP1-P2 to R2-PP1-P1.") and screen.contains("7 free ports")
+  expect screen_after(undo).text().contains("There's no jumper to undo.")
+}
+
+test "no keys or clicks move the selection off the list" (choices: List<u8>) {
+  var desk = Desk.new()
+  _ = desk.press("{pair}\r")
+  for choice in choices {
+    events = desk.session.active_events()
+    desk.session.send_event(events[choice % events.size])
+    _ = desk.press("")
+    expect desk.app.selected < max(desk.app.picker.offered.size, 1)
+  }
+}
+
+test "a screen of any size can be drawn" (columns: u8, rows: u8) {
+  var desk = Desk.new((Int(columns), Int(rows)))
+  _ = desk.press("{pair}\r\r\r")
+  expect desk.app.picker.proposal is not none and desk.app.picker.plan.jumpers.size() == 1
 }
