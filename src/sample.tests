@@ -1,4 +1,6 @@
 // A small room for the tests of every module.
+import ./jumper
+import ./plan { Plan }
 import ./plan_file
 import ./room { PortId, Room }
 
@@ -26,3 +28,21 @@ pub fn sample_room() -> Room {
 }
 
 pub fn port_id(room: Room, label: Str) -> PortId { room.find(label) else panic("no such port") }
+
+// Returns a plan for the sample room, with a jumper between each pair of labels.
+pub fn plan_with(pairs: [(Str, Str)]) -> Plan {
+  var plan = Plan.new(sample_room())
+  for (first, second) in pairs {
+    proposed = jumper.between(
+      plan.room,
+      port_id(plan.room, first),
+      port_id(plan.room, second),
+    ) catch _ {
+      panic("the pair was refused")
+    }
+
+    plan.accept(proposed)
+  }
+
+  plan
+}
