@@ -1,0 +1,66 @@
+import system { FakeDisk }
+import tasks
+import ./sample { plan_with }
+
+with Fs, Disk, FileInfo, FileControl = FakeDisk.new()
+
+fn short_plan() -> Plan { plan_with([("R1-PP1-P2", "R2-PP1-P1")]) }
+
+fn long_plan() -> Plan {
+  plan_with([("R1-PP1-P2", "R2-PP1-P1"), ("R2-PP1-P2", "R3-PP1-P1")])
+}
+
+fn lists(plan: Plan) -> Bool { Fs.files["order.txt"] == work_order.text(plan).bytes }
+
+test "a second write replaces the first" {
+  var order = OrderFile.new("order.txt")
+  expect order.is_current(plan_with([])) and not order.is_current(long_plan())
+
+  order.write(long_plan())
+  expect lists(long_plan()) and not order.is_current(plan_with([]))
+
+  order.write(short_plan())
+  expect lists(short_plan()) and order.is_current(short_plan())
+}
+
+test "a file that someone else has made or edited is left alone" {
+  var order = OrderFile.new("order.txt")
+  if each(false, true) { order.write(short_plan()) }
+  Fs.files["order.txt"] = copy "Ann's notes".bytes
+  expect order.write(long_plan()) fails NotOurs {}
+  expect Fs.files["order.txt"] == "Ann's notes"
+}
+
+// Returns whether a new session could write this plan.
+fn writes_first(plan: Plan) -> Bool {
+  var order = OrderFile.new("order.txt")
+  order.write(plan) catch _ { return false }
+  true
+}
+
+test "of two sessions that write at once, one is refused" {
+  plans = [short_plan(), long_plan()]
+  has_written = simulate(only: [], () => tasks.map_index(2, at => writes_first(plans[at])))
+  expect has_written[0] != has_written[1]
+  expect lists(plans[if has_written[0] { 0 } else { 1 }])
+}
+
+test "whatever the disk does, the order is whole, and can be written again" {
+  var order = OrderFile.new("order.txt")
+  order.write(short_plan())
+  simulate(() => order.write(long_plan()) catch _ {})
+  expect lists(long_plan()) or (lists(short_plan()) and not order.is_current(long_plan()))
+  expect lists(short_plan()) or not order.is_current(short_plan())
+
+  order.write(plan_with([]))
+  expect lists(plan_with([]))
+}
+
+test "a power cut leaves the old order or the new one" {
+  var order = OrderFile.new("order.txt")
+  order.write(short_plan())
+  Disk.power_loss_after = each(0..12)
+  order.write(long_plan()) catch _ {}
+  Disk.restart(each(0..4))
+  expect lists(long_plan()) or (lists(short_plan()) and not order.is_current(long_plan()))
+}
