@@ -1,5 +1,7 @@
 // The state of the screen, and what the technician can do to it.
+import io
 import ./jumper { Jumper, Refusal }
+import ./order_file { NotOurs, OrderFile }
 import ./picker { Picker }
 import ./room { PortId, Room }
 import ./wording { mm }
@@ -9,12 +11,17 @@ pub type Notice = done(Text) | problem(Text)
 
 pub data App {
   picker: Picker,
+  order: OrderFile,
   // A position in the picker's offered ports, or 0 if there are none.
   selected: Size = 0,
   notice: Notice? = none,
 }
 
-pub fn App.new(take room: Room) -> App { App { picker: Picker.new(room) } }
+pub fn App.new(take room: Room, order_path: Path) -> App {
+  App { picker: Picker.new(room), order: OrderFile.new(order_path) }
+}
+
+pub fn App.has_unwritten_changes(self) -> Bool { not @order.is_current(@picker.plan) }
 
 pub fn App.label(self, port: PortId) -> Str { @picker.plan.room.label(port) }
 
@@ -70,6 +77,19 @@ pub fn App.undo(edit self) {
 
   @start_list()
   @notice = :done("Took back {@ends(undone)}.")
+}
+
+pub fn App.write_order(edit self) {
+  @order.write(@picker.plan) catch e {
+    @notice = :problem(match e {
+      NotOurs(_) => "Not written: someone else has made or changed the work order's file."
+      io.Error(error) => "Not written: {error.unquoted()}"
+    })
+
+    return
+  }
+
+  @notice = :done("Wrote the work order, with {@picker.plan.jumpers.size().with_noun("jumper")}.")
 }
 
 // When the offered ports change, the selection returns to the best match.

@@ -1,4 +1,4 @@
-// jumper-picker PLAN
+// jumper-picker PLAN ORDER
 import cli
 import io
 import screen_io { ScreenIo }
@@ -10,10 +10,13 @@ import ./plan_file
 import ./room { Room }
 import ./view
 
-// Picks fiber jumpers for the room that PLAN describes.
-data Options { plan: cli.File }
+// Picks fiber jumpers for the room that PLAN describes, and writes their work order to ORDER.
+data Options {
+  plan: cli.File,   // the room's panels, ports, trays and stock lengths, as JSON
+  order: cli.File,  // a file that doesn't exist yet
+}
 
-Options is cli.Cli { plan as "PLAN" }
+Options is cli.Cli { plan as "PLAN", order as "ORDER" }
 
 // How long the program has to finish after a signal such as SIGTERM.
 const time_to_stop = 5s
@@ -24,6 +27,17 @@ fn load(path: Path) -> Room {
   text = io.read_text(path) catch e { fail Failure { message: "can't read the plan file: {e}" } }
   plan_file.parse(text) catch e {
     fail Failure { message: "the plan file isn't valid: {system.unquoted_line(e.reason)}" }
+  }
+}
+
+// Writing would refuse to replace the file, and it's better to learn that before the work is done.
+fn check_is_new(order_path: Path) {
+  exists = io.exists(order_path) catch e {
+    fail Failure { message: "can't use the work order's file: {e}" }
+  }
+
+  if exists {
+    fail Failure { message: "the work order's file already exists, so choose another name" }
   }
 }
 
@@ -43,7 +57,9 @@ fn run_on_screen(edit app: App) -> ui.Ending {
 }
 
 fn run(options: Options) -> u8 {
-  var app = App.new(load(options.plan.path()))
+  room = load(options.plan.path())
+  check_is_new(options.order.path())
+  var app = App.new(room, options.order.path())
   match run_on_screen(edit app) {
     :quit => 0
     :interrupted => 130  // as a shell reports Ctrl-C

@@ -2,9 +2,12 @@
 import sockets { FakeSignals }
 import system { FakeDisk, FakeEnv, FakeLog, FakeStdin, FakeStdout }
 import unix { FakeTerminal }
-import ./sample { plan_text }
+import ./sample { plan_text, plan_with }
+import ./work_order
 
 const quit = "\x11"
+const write = "\x13"
+const add_jumper = "r1 p2\rr2-\r\r"
 
 fn disk_with_plan() -> FakeDisk {
   var disk = FakeDisk.new()
@@ -12,7 +15,7 @@ fn disk_with_plan() -> FakeDisk {
   disk
 }
 
-with Env = FakeEnv { vars: Map(), arguments: ["room.json"] },
+with Env = FakeEnv { vars: Map(), arguments: ["room.json", "order.txt"] },
   Fs, Disk, FileInfo, FileControl = disk_with_plan(),
   Log = FakeLog.new(),
   Signals = FakeSignals.new(),
@@ -57,4 +60,19 @@ test "it says what's wrong with the plan file" {
   run_as_written()
   Fs.files["room.json"] = copy plan_text.replace("1200", "1.2").bytes
   expect main() == 1 and has_logged(`isn't valid: "trays[0].length_mm": must be a whole number`)
+}
+
+test "the work order has the jumpers that were accepted, and not one undone or declined" {
+  run_as_written()
+  Stdin.after(1s, "r1 p3\rr1 p10\r\r\x1a{add_jumper}r3-\rr2-\r\x1b")
+  Stdin.after(2s, "{write}{quit}")
+  expect main() == 0 and Fs.files["room.json"] == plan_text
+  expect Fs.files["order.txt"] == work_order.text(plan_with([("R1-PP1-P2", "R2-PP1-P1")])).bytes
+}
+
+test "it won't start on a work order that exists, or on the plan file itself" {
+  run_as_written()
+  Fs.files["order.txt"] = copy "yesterday's".bytes
+  Env.arguments = ["room.json", each("order.txt", "room.json")]
+  expect main() == 1 and has_logged("already exists")
 }

@@ -23,6 +23,7 @@ pub fn show(edit app: App) {
   notice_line(app.notice)
   if ui.is_pressed(:escape, help: "back") { app.go_back() }
   if ui.is_pressed(:char('z'), mods: :ctrl, help: "undo") { app.undo() }
+  if ui.is_pressed(:char('s'), mods: :ctrl, help: "write order") { app.write_order() }
   if ui.is_pressed(:char('q'), mods: :ctrl, help: "quit") { ui.quit() }
   ui.key_help()
   if app.picker.proposal is some(proposal) { proposal_dialog(edit app, proposal) }
@@ -52,7 +53,9 @@ fn ports_panel(edit app: App) {
 
 fn plan_panel(app: App) {
   jumpers = app.picker.plan.jumpers.values[..]
-  ui.panel("Plan: {jumpers.size.with_noun("jumper")}", width: :weighted(5), padding: (1, 0), () => {
+  status = if app.has_unwritten_changes() { ", not written" } else { "" }
+  title = "Plan: {jumpers.size.with_noun("jumper")}{status}"
+  ui.panel(title, width: :weighted(5), padding: (1, 0), () => {
     ui.scroll_list("plan", jumpers.size, follows_end: true, at => ui.row(gap: 1, () => {
       ui.text(app.ends(jumpers[at]), width: :fill)
       ui.label(mm(jumpers[at].length_mm), style: strong)

@@ -1,18 +1,22 @@
 // A Session runs the view with no terminal.
+import system { FakeDisk }
 import extra/tui { Frame }
 import ./sample { sample_room }
 
 const down = "\x1b[B"
 const escape = "\x1b"
+const write = "\x13"
 const undo = "\x1a"
 
 // Chooses R1-PP1-P2 and R2-PP1-P1.
 const pair = "r1 p2\rr2-\r"
 
+with Fs, Disk, FileInfo, FileControl = FakeDisk.new()
+
 type Desk { app: App, session: ui.Session }
 
 fn Desk.new(size: (Int, Int) = (80, 24)) -> Desk {
-  Desk { app: App.new(sample_room()), session: ui.Session.new(size) }
+  Desk { app: App.new(sample_room(), "order.txt"), session: ui.Session.new(size) }
 }
 
 // Types the keys, and returns the screen that results.
@@ -102,6 +106,24 @@ test "Ctrl-Z takes back the last jumper" {
   screen = screen_after("{pair}\r{undo}").text()
   expect screen.contains("Took back R1-PP1-P2 to R2-PP1-P1.") and screen.contains("7 free ports")
   expect screen_after(undo).text().contains("There's no jumper to undo.")
+}
+
+test "the plan is marked whenever it differs from the work order" {
+  var desk = Desk.new()
+  expect not desk.press("").text().contains("not written")
+  expect desk.press("{pair}\r").text().contains("1 jumper, not written")
+
+  screen = desk.press(write).text()
+  expect screen.contains("Wrote the work order, with 1 jumper.")
+    and not screen.contains("not written")
+  expect desk.press(undo).text().contains("0 jumpers, not written")
+}
+
+test "a write that fails says why, and the plan stays marked" {
+  run_as_written()
+  Fs.free_bytes = 0
+  screen = screen_after("{pair}\r{write}").text()
+  expect screen.contains("Not written: order.txt") and screen.contains("1 jumper, not written")
 }
 
 test "no keys or clicks move the selection off the list" (choices: List<u8>) {

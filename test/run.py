@@ -10,7 +10,7 @@ import subprocess
 import termios
 
 RACKS, PANELS, PORTS = range(1, 201), range(1, 11), range(1, 49)
-QUIT = b"\x11"
+WRITE, QUIT, REDRAW = b"\x13", b"\x11", b"\x0c"
 
 with open("room.json", "w") as file:
     json.dump({
@@ -32,7 +32,7 @@ with open("room.json", "w") as file:
 
 keyboard, terminal = pty.openpty()
 fcntl.ioctl(terminal, termios.TIOCSWINSZ, struct.pack("4H", 24, 80, 0, 0))
-program = subprocess.Popen([os.environ["PROGRAM"], "room.json"], stdin=terminal, stdout=terminal)
+program = subprocess.Popen([os.environ["PROGRAM"], "room.json", "order.txt"], stdin=terminal, stdout=terminal)
 os.close(terminal)
 
 
@@ -45,7 +45,8 @@ def read():
 
 
 def press(keys, expected):
-    os.write(keyboard, keys)
+    # The program sends only the cells that change, so without a redraw a text may come in pieces.
+    os.write(keyboard, keys + REDRAW)
     drawn = b""
     while expected not in drawn:
         more = read()
@@ -59,9 +60,14 @@ try:
     press(b"r1-pp1-p1\r", b"needs 121,100 mm")
     press(b"\x15r190-pp3-p17\r", b"Add this jumper?")
     press(b"\r", b"Added R200-PP10-P47 to R190-PP3-P17, 10,000 mm.")
+    press(WRITE, b"Wrote the work order")
     os.write(keyboard, QUIT)
     while read():
         pass
     assert program.wait() == 0
 finally:
     program.kill()
+
+with open("order.txt") as file:
+    order = file.read()
+assert "1  R200-PP10-P47  R190-PP3-P17  10,000 mm   7,300 mm  R200 > R199 >" in order, order
