@@ -15,6 +15,7 @@ pub data App {
   // A position in the picker's offered ports, or 0 if there are none.
   selected: Size = 0,
   notice: Notice? = none,
+  is_confirming_quit: Bool = false,
 }
 
 pub fn App.new(take room: Room, order_path: Path) -> App {

@@ -9,6 +9,7 @@ import ./app { App }
 import ./plan_file
 import ./room { Room }
 import ./view
+import ./work_order
 
 // Picks fiber jumpers for the room that PLAN describes, and writes their work order to ORDER.
 data Options {
@@ -60,7 +61,15 @@ fn run(options: Options) -> u8 {
   room = load(options.plan.path())
   check_is_new(options.order.path())
   var app = App.new(room, options.order.path())
-  match run_on_screen(edit app) {
+  ending = run_on_screen(edit app)
+
+  // This is the only copy if the file can't be written, or if Ctrl-C was a slip.
+  if app.has_unwritten_changes() {
+    Log.line("jumper-picker: the plan's last changes weren't written, so it's printed here")
+    Console.print(work_order.text(app.picker.plan).trim_end())
+  }
+
+  match ending {
     :quit => 0
     :interrupted => 130  // as a shell reports Ctrl-C
   }

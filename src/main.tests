@@ -3,7 +3,6 @@ import sockets { FakeSignals }
 import system { FakeDisk, FakeEnv, FakeLog, FakeStdin, FakeStdout }
 import unix { FakeTerminal }
 import ./sample { plan_text, plan_with }
-import ./work_order
 
 const quit = "\x11"
 const write = "\x13"
@@ -75,4 +74,25 @@ test "it won't start on a work order that exists, or on the plan file itself" {
   Fs.files["order.txt"] = copy "yesterday's".bytes
   Env.arguments = ["room.json", each("order.txt", "room.json")]
   expect main() == 1 and has_logged("already exists")
+}
+
+test "write and quit leaves the work order, and prints nothing more" {
+  run_as_written()
+  Stdin.after(1s, "{add_jumper}{quit}w")
+  expect main() == 0 and Fs.files["order.txt"].starts_with("Work order: 1 jumper")
+  expect not Stdout.out.contains("Take from stock")
+}
+
+test "a plan that wasn't written is printed, however the session ends" {
+  run_as_written()
+  Stdin.after(1s, add_jumper)
+  if each(true, false) {
+    Signals.after(2s, :term)
+  } else {
+    Stdin.after(2s, each("{quit}q", "\x03"))
+  }
+
+  _ = main()
+  expect not Fs.files.has("order.txt") and has_logged("weren't written")
+  expect Stdout.out.ends_with(work_order.text(plan_with([("R1-PP1-P2", "R2-PP1-P1")])))
 }

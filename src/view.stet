@@ -24,9 +24,13 @@ pub fn show(edit app: App) {
   if ui.is_pressed(:escape, help: "back") { app.go_back() }
   if ui.is_pressed(:char('z'), mods: :ctrl, help: "undo") { app.undo() }
   if ui.is_pressed(:char('s'), mods: :ctrl, help: "write order") { app.write_order() }
-  if ui.is_pressed(:char('q'), mods: :ctrl, help: "quit") { ui.quit() }
+  if ui.is_pressed(:char('q'), mods: :ctrl, help: "quit") {
+    if app.has_unwritten_changes() { app.is_confirming_quit = true } else { ui.quit() }
+  }
+
   ui.key_help()
   if app.picker.proposal is some(proposal) { proposal_dialog(edit app, proposal) }
+  if app.is_confirming_quit { quit_dialog(edit app) }
 }
 
 fn ports_panel(edit app: App) {
@@ -95,6 +99,21 @@ fn fact(name: Str, value: Str, style: Style = Style {}) {
   ui.row(() => {
     ui.label(name, style: muted, width: :fixed(11))
     ui.text(value, style: style, width: :fill)
+  })
+}
+
+fn quit_dialog(edit app: App) {
+  ui.dialog("quit", "Quit?", width: :fixed(60), () => {
+    ui.column(padding: (1, 1), () => ui.text("The work order doesn't have your latest changes."))
+    if ui.is_pressed(:char('w'), help: "write and quit") {
+      app.is_confirming_quit = false
+      app.write_order()
+      if not app.has_unwritten_changes() { ui.quit() }
+    }
+
+    if ui.is_pressed(:char('q'), help: "just quit") { ui.quit() }
+    if ui.is_pressed(:escape, help: "stay") { app.is_confirming_quit = false }
+    ui.key_help()
   })
 }
 

@@ -6,6 +6,7 @@ import ./sample { sample_room }
 const down = "\x1b[B"
 const escape = "\x1b"
 const write = "\x13"
+const quit = "\x11"
 const undo = "\x1a"
 
 // Chooses R1-PP1-P2 and R2-PP1-P1.
@@ -124,6 +125,20 @@ test "a write that fails says why, and the plan stays marked" {
   Fs.free_bytes = 0
   screen = screen_after("{pair}\r{write}").text()
   expect screen.contains("Not written: order.txt") and screen.contains("1 jumper, not written")
+}
+
+test "quitting with changes asks first, and Esc stays" {
+  var desk = Desk.new()
+  expect desk.press("{pair}\r{quit}").text().contains("Quit?")
+  expect not desk.press(escape).text().contains("Quit?") and not desk.session.has_quit()
+}
+
+test "write and quit doesn't quit if the write fails" {
+  run_as_written()
+  Fs.free_bytes = 0
+  var desk = Desk.new()
+  expect desk.press("{pair}\r{quit}w").text().contains("Not written")
+    and not desk.session.has_quit()
 }
 
 test "no keys or clicks move the selection off the list" (choices: List<u8>) {
