@@ -43,12 +43,25 @@ pub fn Room.find(self, label: Str) -> PortId? {
 pub fn Room.label(self, port: PortId) -> Str { @ports.at(port).label }
 
 // Returns every port whose label matches what's typed, lit or not, with the best match first.
+//
+// Fragments may match in any order, and may share letters, so "r12 pp3 12" matches every port of
+// R12-PP3. The labels that have the fragments one after another are the ones that were meant.
 pub fn Room.search(self, typed: Str) -> List<PortId> {
-  query(typed).best_match_indexes(@labels, @labels.size).map(at => @ports.by_id.id_at(at))
+  var positions = Set.of(ordered_query(typed).best_match_indexes(@labels, @labels.size))
+  if typed.contains(" ") {
+    positions.extend(query(typed).best_match_indexes(@labels, @labels.size))
+  }
+
+  positions.map(at => @ports.by_id.id_at(at))
 }
 
 // Returns the byte offset of each character in `label` that matches what's typed.
-pub fn matched_offsets(label: Str, typed: Str) -> List<Size> { query(typed).match_offsets(label) }
+pub fn matched_offsets(label: Str, typed: Str) -> List<Size> {
+  in_order = ordered_query(typed).match_offsets(label)
+  if in_order.is_empty() { query(typed).match_offsets(label) } else { in_order }
+}
+
+fn ordered_query(typed: Str) -> fuzzy.Query { query(typed.replace(" ", "")) }
 
 // With a capital in it, a query would match by case, and "R12 pp3" would find nothing.
 fn query(typed: Str) -> fuzzy.Query { fuzzy.query(unicode.lower_simple(typed)) }

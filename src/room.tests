@@ -36,6 +36,36 @@ test "a whole label comes first among those that it matches" {
   for label in labels { expect found(room, label)[0] == label }
 }
 
+test "labels that have the fragments one after another come first" {
+  room = room_with(["R12-PP3-P2", "R12-PP3-P12", "R12-PP3-P21"])
+  expect found(room, "r12 pp3 12") == ["R12-PP3-P12", "R12-PP3-P2", "R12-PP3-P21"]
+  expect matched_offsets("R12-PP3-P12", "r12 pp3 12") == [0, 1, 2, 4, 5, 6, 9, 10]
+  expect matched_offsets("R12-PP3-P17", "17 r") == [0, 9, 10]
+}
+
+type Key = r | p | one | two | dash | space
+
+fn has_in_order(label: Str, fragment: Str) -> Bool {
+  var matched = 0
+  for letter in label.lower_ascii().bytes {
+    if fragment.get(matched) == letter { matched += 1 }
+  }
+
+  matched == fragment.size
+}
+
+test "a port is found once if it has each fragment's letters in order, or else not at all" (
+  keys: List<Key>,
+) {
+  room = sample_room()
+  var typed = ""
+  for key in keys {
+    typed.push("rp12- "[Int(key)])
+    expected = room.labels.filter(label => typed.words().all(word => has_in_order(label, word)))
+    expect found(room, typed).sorted() == expected.sorted()
+  }
+}
+
 test "the offsets are those of the letters that were typed" {
   expect matched_offsets("R12-PP3-P17", "R12 17") == [0, 1, 2, 9, 10]
   expect matched_offsets("R12-PP3-P17", "").is_empty()
