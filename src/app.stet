@@ -35,7 +35,29 @@ pub fn App.search(edit self, typed: Str) {
   @start_list()
 }
 
+// If what's typed is the whole label of a port that isn't offered, says why it isn't.
+pub fn App.why_withheld(self) -> Text? {
+  port = try @picker.plan.room.find(@picker.typed)
+  if @picker.plan.is_free(port) and port != @picker.first { return none }
+
+  reason = if @picker.plan.room.ports.at(port).is_lit {
+    "already lit"
+  } else if port == @picker.first {
+    "the first end"
+  } else {
+    "already in the plan"
+  }
+
+  "{@label(port)} is {reason}."
+}
+
 pub fn App.choose_selected(edit self) {
+  // Someone who types R1-PP1-P1 and Enter doesn't want the next best match, R1-PP1-P10.
+  if @selected == 0 and @why_withheld() is some(reason) {
+    @notice = :problem("Refused: {reason}")
+    return
+  }
+
   port = @picker.offered.get(@selected) else {
     @notice = :problem("No free port matches.")
     return

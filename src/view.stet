@@ -2,7 +2,7 @@
 import unicode
 import extra/term_ui as ui
 import extra/tui { Run, Style }
-import ./app { App, Notice }
+import ./app { App }
 import ./jumper { Jumper }
 import ./room { matched_offsets }
 import ./wording { along, mm }
@@ -20,7 +20,7 @@ pub fn show(edit app: App) {
     plan_panel(app)
   })
 
-  notice_line(app.notice)
+  notice_line(app)
   if ui.is_pressed(:escape, help: "back") { app.go_back() }
   if ui.is_pressed(:char('z'), mods: :ctrl, help: "undo") { app.undo() }
   if ui.is_pressed(:char('s'), mods: :ctrl, help: "write order") { app.write_order() }
@@ -42,8 +42,7 @@ fn ports_panel(edit app: App) {
 
   ui.panel(title, width: :weighted(4), padding: (1, 0), () => {
     var typed = copy app.picker.typed
-    is_entered =
-      ui.text_input("search", edit typed, placeholder: "Type part of a label, then Enter")
+    is_entered = ui.text_input("search", edit typed, placeholder: "Type part of a label")
     if typed != app.picker.typed { app.search(typed) }
     if is_entered { app.choose_selected() }
 
@@ -67,10 +66,11 @@ fn plan_panel(app: App) {
   })
 }
 
-fn notice_line(notice: Notice?) {
-  match notice {
+fn notice_line(app: App) {
+  match app.notice {
     some(:done(message)) => ui.text(message, style: Style { color: :green })
     some(:problem(message)) => ui.text(message, style: Style { color: :red, bold: true })
+    none if app.why_withheld() is some(reason) => ui.text(reason, style: Style { color: :yellow })
     none => ui.label("")
   }
 }

@@ -1,7 +1,8 @@
 // A Session runs the view with no terminal.
 import system { FakeDisk }
 import extra/tui { Frame }
-import ./sample { sample_room }
+import ./plan_file
+import ./sample { plan_text, sample_room }
 
 const down = "\x1b[B"
 const escape = "\x1b"
@@ -101,6 +102,25 @@ test "a refusal says why" {
     .contains("Refused R3-PP1-P1: it needs 10,001 mm, and the longest in stock is 10,000 mm.")
   expect screen_after("r1 p2\rr4-\r").text().contains("Refused R4-PP1-P1: no tray route")
   expect screen_after("nothing\r").text().contains("No free port matches.")
+}
+
+test "typing the whole label of a port that isn't offered says why" {
+  expect screen_after("r1-pp1-p1").text().contains("R1-PP1-P1 is already lit.")
+  expect screen_after("r1 p2\rR1-PP1-P2").text().contains("R1-PP1-P2 is the first end.")
+  expect screen_after("{pair}\rR2-PP1-P1").text().contains("R2-PP1-P1 is already in the plan.")
+  expect not screen_after("R2-PP1-P1").text().contains(" is ")
+}
+
+test "Enter on a lit port's whole label doesn't choose a similar port" {
+  screen = screen_after("R1-PP1-P1\r").text()
+  expect screen.contains("Refused: R1-PP1-P1 is already lit.") and screen.contains("First end")
+  expect screen_after("R1-PP1-P1\r0\r").text().contains("from R1-PP1-P10")
+}
+
+test "a similar port can still be chosen with the arrows" {
+  var desk = Desk.new()
+  desk.app = App.new(plan_file.parse(plan_text.replace(`"P10"`, `"P10", "P11"`)), "order.txt")
+  expect desk.press("R1-PP1-P1{down}\r").text().contains("from R1-PP1-P11")
 }
 
 test "Ctrl-Z takes back the last jumper" {
