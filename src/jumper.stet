@@ -25,11 +25,8 @@ pub fn between(room: Room, first: PortId, second: PortId) -> Jumper {
     result.first == first and result.second == second and fits(room, result)
   }
 
-  claim match route_between(room, first, second) {
-    none => fails Refusal.no_route
-    some(route) => succeeds
-      == any length in room.stock_mm { length >= reach(room, first, second, route) }
-  }
+  claim succeeds == can_join(room, first, second)
+  claim if route_between(room, first, second) is none { fails Refusal.no_route }
 
   route = route_between(room, first, second) else fail Refusal.no_route
   path_mm = room.ports.at(first).drop_mm + route.length_mm + room.ports.at(second).drop_mm
@@ -51,6 +48,14 @@ pub spec fn fits(room: Room, jumper: Jumper) -> Bool {
     and jumper.needed_mm == reach(room, jumper.first, jumper.second, jumper.route)
     and jumper.path_mm == jumper.needed_mm - 2 * room.slack_mm
     and stock.is_best_fit(room.stock_mm, jumper.needed_mm, jumper.length_mm)
+}
+
+// Whether there's a route between the ports, and some stock length reaches along it.
+pub spec fn can_join(room: Room, first: PortId, second: PortId) -> Bool {
+  room.ports.has(first)
+    and room.ports.has(second)
+    and route_between(room, first, second) is some(route)
+    and any length in room.stock_mm { length >= reach(room, first, second, route) }
 }
 
 // All that a jumper has to cover, from one connector to the other.

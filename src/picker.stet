@@ -47,6 +47,11 @@ pub fn Picker.choose(edit self, position: Size) {
   require position < @offered.size
   claim identical(@plan, old @plan)
   claim if fails { identical(self, old self) }
+  claim succeeds == match old @first {
+    none => true
+    some(first) => jumper.can_join(@plan.room, first, (old @offered)[position])
+  }
+
   claim if succeeds {
     chosen = (old @offered)[position]
     if old @first is none {

@@ -24,6 +24,9 @@ pub type Plan {
     if @jumpers.get(id) is some(planned) { is_sound(@room, planned) }
   }
 
+  // Planning never changes the room, so a port that was lit stays lit.
+  claim every method { identical(@room, old @room) }
+
 // Whether the jumper is the right length, and joins two different ports that aren't lit.
 pub spec fn is_sound(room: Room, planned: Jumper) -> Bool {
   fits(room, planned)
