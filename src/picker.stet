@@ -38,6 +38,8 @@ pub fn Picker.new(take room: Room) -> Picker {
 }
 
 pub fn Picker.search(edit self, typed: Str) {
+  claim identical(@plan, old @plan)
+
   @typed = typed
   @offered = offers(@plan, @first, typed)
 }
