@@ -12,3 +12,13 @@
 4. No port is in two jumpers of my plan.
 5. Undo takes back my last jumper and no other, and its ports are free again.
 6. The work order has exactly the jumpers that I accepted, and writing it never destroys a file that this session didn't write.
+
+## Other rules
+- Labels that have the typed fragments in order are listed first. With nothing typed, ports are in the plan file's order.
+- If the typed text is the whole label of a port that isn't offered, the screen says why, and Enter refuses instead of choosing the next best match. Typing more, or moving the selection down, still chooses another port.
+- A refused pair, or an undo, leaves the first end chosen.
+- A plan file is refused if it has an unknown or repeated field, two labels that differ at most in case, a lit port that its panel doesn't have, or a name that is empty, unprintable or has a space at either end.
+- The names of tray points, and those in `lit`, have to match exactly, including their case. A panel's tray point needn't be on any tray, and then it reaches only the panels at that same point.
+- A length in the plan file is at most 4,294,967,295 mm. The slack and a drop may be 0, but a tray or a stock length may not.
+- Each write replaces the session's earlier work order with the whole plan. It's refused if someone else has made or changed that file meanwhile.
+- The exit code is 0 after a quit, 130 after Ctrl-C, 2 for a wrong command line, and 1 if the plan file, the work order's name or the terminal can't be used at the start.
