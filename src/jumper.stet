@@ -26,36 +26,57 @@ pub fn between(room: Room, first: PortId, second: PortId) -> Jumper {
   }
 
   claim succeeds == can_join(room, first, second)
-  claim if route_between(room, first, second) is none { fails Refusal.no_route }
+  claim (fails Refusal.no_route) == every route: Route { not connects(room, first, second, route) }
 
-  route = route_between(room, first, second) else fail Refusal.no_route
-  path_mm = room.ports.at(first).drop_mm + route.length_mm + room.ports.at(second).drop_mm
+  from = room.ports.at(first)
+  to = room.ports.at(second)
+  route = room.trays.shortest_route(from.tray_point, to.tray_point) else fail Refusal.no_route
+  path_mm = from.drop_mm + route.length_mm + to.drop_mm
   needed_mm = path_mm + 2 * room.slack_mm
   length_mm =
     stock.shortest_that_reaches(room.stock_mm, needed_mm) else fail Refusal.out_of_reach(needed_mm)
   Jumper { first, second, route, path_mm, needed_mm, length_mm }
 }
 
-fn route_between(room: Room, first: PortId, second: PortId) -> Route? {
-  room.trays.shortest_route(room.ports.at(first).tray_point, room.ports.at(second).tray_point)
+// Whether the route follows the room's trays from the first port's panel to the second's.
+spec fn connects(room: Room, first: PortId, second: PortId, route: Route) -> Bool {
+  room.ports.get(first) is some(from)
+    and room.ports.get(second) is some(to)
+    and route.leads(room.trays.listed, from.tray_point, to.tray_point)
 }
 
-// Whether the jumper is the shortest in stock that reaches along the route between its ports.
+// Whether the jumper takes the shortest route between its ports, and is the shortest in stock that
+// reaches along it.
 pub spec fn fits(room: Room, jumper: Jumper) -> Bool {
-  room.ports.has(jumper.first)
-    and room.ports.has(jumper.second)
-    and route_between(room, jumper.first, jumper.second) == jumper.route
+  room.ports.get(jumper.first) is some(from)
+    and room.ports.get(jumper.second) is some(to)
+    and jumper.route.is_shortest(room.trays.listed, from.tray_point, to.tray_point)
     and jumper.needed_mm == reach(room, jumper.first, jumper.second, jumper.route)
     and jumper.path_mm == jumper.needed_mm - 2 * room.slack_mm
     and stock.is_best_fit(room.stock_mm, jumper.needed_mm, jumper.length_mm)
 }
 
-// Whether there's a route between the ports, and some stock length reaches along it.
+// Whether some stock length reaches between the ports, along any route at all.
 pub spec fn can_join(room: Room, first: PortId, second: PortId) -> Bool {
-  room.ports.has(first)
-    and room.ports.has(second)
-    and route_between(room, first, second) is some(route)
-    and any length in room.stock_mm { length >= reach(room, first, second, route) }
+  any route: Route {
+    connects(room, first, second, route)
+      and any length in room.stock_mm { length >= reach(room, first, second, route) }
+  }
+}
+
+// The technician's side of it: the jumper can be laid, and no shorter one in stock could be,
+// whichever way it went.
+pub proof fn is_neither_short_nor_wasteful(room: Room, jumper: Jumper) {
+  require fits(room, jumper)
+  claim connects(room, jumper.first, jumper.second, jumper.route)
+    and jumper.length_mm >= reach(room, jumper.first, jumper.second, jumper.route)
+  claim every route: Route {
+    every length in room.stock_mm {
+      length >= jumper.length_mm
+        or not connects(room, jumper.first, jumper.second, route)
+        or length < reach(room, jumper.first, jumper.second, route)
+    }
+  }
 }
 
 // All that a jumper has to cover, from one connector to the other.
