@@ -19,6 +19,9 @@ pub data App {
 }
 
 pub fn App.new(take room: Room, order_path: Path) -> App {
+  claim identical(result.picker.plan.room.value, room)
+    and result.picker.plan.jumpers.values.is_empty()
+
   App { picker: Picker.new(room), order: OrderFile.new(order_path) }
 }
 

@@ -21,6 +21,9 @@ pub type Picker {
   claim if @first is some(port) { @plan.is_free(port) }
   claim if @proposal is some(proposed) { proposed.first == @first and @plan.can_accept(proposed) }
 
+  // The session stays in the room that it began in.
+  claim every method { identical(@plan.room, old @plan.room) }
+
 fn offers(plan: Plan, first: PortId?, typed: Str) -> List<PortId> {
   claim every port in result { plan.is_free(port) and port != first }
 
@@ -33,6 +36,9 @@ fn offers(plan: Plan, first: PortId?, typed: Str) -> List<PortId> {
 }
 
 pub fn Picker.new(take room: Room) -> Picker {
+  claim identical(result.plan.room.value, room) and result.plan.jumpers.values.is_empty()
+  claim result.first is none and result.proposal is none and result.typed.is_empty()
+
   plan = Plan.new(room)
   Picker { offered: offers(plan, none, ""), plan }
 }

@@ -36,7 +36,7 @@ pub spec fn is_sound(room: Room, planned: Jumper) -> Bool {
 }
 
 pub fn Plan.new(take room: Room) -> Plan {
-  claim result.jumpers.values.is_empty()
+  claim identical(result.room.value, room) and result.jumpers.values.is_empty()
 
   Plan { room: Frozen.of(room) }
 }

@@ -1,7 +1,7 @@
 // Reads a room from its plan file, whose format README.md describes.
 import json { Json }
 import unicode
-import ./room { Port, Room }
+import ./room { Port, PortId, Room }
 import ./stock { Length, Millimetres }
 import ./trays { Tray }
 
@@ -34,14 +34,32 @@ fn is_name(text: Str) -> Bool {
 }
 
 pub fn parse(text: Str) -> Room {
+  claim if succeeds { describes(json.decode_strict<PlanFile>(text), result) }
+  claim if succeeds { keeps_lit(json.decode_strict<PlanFile>(text), result) }
+
   file = json.decode_strict<PlanFile>(text) catch e { fail Invalid { reason: "{e}" } }
   trays = file.trays.map(tray => Tray { from: tray.from, to: tray.to, length_mm: tray.length_mm })
   var room = Room.new(trays, file.stock_mm, file.slack_mm)
-  for panel in file.panels { add_panel(edit room, panel) }
+  for at, panel in file.panels {
+    invariant has_lengths(file, room) and has_ports(file.panels[..at], room.ports.by_id.values)
+
+    add_panel(edit room, panel)
+  }
+
+  proof no_lit_port_is_dark(file, room)
   room
 }
 
 fn add_panel(edit room: Room, panel: PanelEntry) {
+  spec before = (old room).ports.by_id.values
+  claim identical(room.trays, old room.trays)
+    and room.stock_mm == old room.stock_mm
+    and room.slack_mm == old room.slack_mm
+  claim if succeeds {
+    before.is_prefix_of(room.ports.by_id.values)
+      and panel.has_ports(room.ports.by_id.values[before.size..])
+  }
+
   // If a misspelled name were skipped, the port that was meant would be offered while it's lit.
   names = Set.of(panel.ports)
   if panel.lit.first_where(name => not names.has(name)) is some(stray) {
@@ -49,7 +67,16 @@ fn add_panel(edit room: Room, panel: PanelEntry) {
   }
 
   lit = Set.of(panel.lit)
-  for name in panel.ports {
+  for done, name in panel.ports {
+    invariant identical(room.trays, old room.trays)
+      and room.stock_mm == old room.stock_mm
+      and room.slack_mm == old room.slack_mm
+    invariant room.ports.by_id.values.size == before.size + done
+      and before.is_prefix_of(room.ports.by_id.values)
+    invariant every at in 0..done {
+      panel.is_port(panel.ports[at], room.ports.by_id.values[before.size + at])
+    }
+
     room.add_port(Port {
       label: "{panel.name}-{name}",
       is_lit: lit.has(name),
@@ -58,5 +85,84 @@ fn add_panel(edit room: Room, panel: PanelEntry) {
     }) catch taken {
       fail Invalid { reason: "two ports have the label {taken.label}" }
     }
+  }
+}
+
+// Whether the room has all that the file lists, and nothing else.
+spec fn describes(file: PlanFile, room: Room) -> Bool {
+  has_lengths(file, room) and has_ports(file.panels, room.ports.by_id.values)
+}
+
+spec fn has_lengths(file: PlanFile, room: Room) -> Bool {
+  room.slack_mm == file.slack_mm
+    and room.stock_mm == file.stock_mm
+    and room.trays.listed.size == file.trays.size
+    and every at, entry in file.trays {
+      tray = room.trays.listed[at]
+      tray.from == entry.from and tray.to == entry.to and tray.length_mm == entry.length_mm
+    }
+}
+
+// Whether these are the panels' ports, one panel after another.
+spec fn has_ports(panels: [PanelEntry], ports: [Port]) -> Bool {
+  last = panels.last() else return ports.is_empty()
+  start = ports.size - last.ports.size
+  start >= 0
+    and has_ports(panels[..panels.size - 1], ports[..start])
+    and last.has_ports(ports[start..])
+}
+
+// A port has its own panel's name, tray point and drop, and is lit just when that panel says so.
+spec fn PanelEntry.has_ports(self, ports: [Port]) -> Bool {
+  ports.size == @ports.size
+    and (every lit in @lit { @ports.has(lit) })
+    and every at, name in @ports { @is_port(name, ports[at]) }
+}
+
+spec fn PanelEntry.is_port(self, name: Text, port: Port) -> Bool {
+  port.label == @name + "-" + name
+    and port.is_lit == @lit.has(name)
+    and port.tray_point == @tray_point
+    and port.drop_mm == @drop_mm
+}
+
+// Whatever else the file says, a port that it calls lit doesn't turn up dark under the same label.
+spec fn keeps_lit(file: PlanFile, room: Room) -> Bool {
+  every panel in file.panels {
+    every name in panel.lit { is_never_dark(room, panel.name + "-" + name) }
+  }
+}
+
+spec fn is_never_dark(room: Room, label: [u8]) -> Bool {
+  every id: PortId {
+    if room.ports.get(id) is some(port) { port.is_lit or port.label != label }
+  }
+}
+
+proof fn no_lit_port_is_dark(file: PlanFile, room: Room) {
+  require describes(file, room)
+  claim keeps_lit(file, room)
+
+  ports = room.ports.by_id.values
+  prove every at, port in ports { room.ports.get(room.ports.by_id.id_at(at)) == port }
+  prove every at, panel in file.panels {
+    every name in panel.lit { is_never_dark(room, panel.name + "-" + name) }
+  } by {
+    lit_port_is_listed(file.panels, ports, at, name)
+  }
+}
+
+proof fn lit_port_is_listed(panels: [PanelEntry], ports: [Port], panel: Size, name: Text) {
+  require has_ports(panels, ports), panel < panels.size, panels[panel].lit.has(name)
+  claim any port in ports {
+    port.is_lit and port.label == panels[panel].name + "-" + name
+  }
+
+  last = panels[panels.size - 1]
+  start = ports.size - last.ports.size
+  if panel < panels.size - 1 {
+    lit_port_is_listed(panels[..panels.size - 1], ports[..start], panel, name)
+  } else if last.ports.find(name) is some(at) {
+    prove last.is_port(name, ports[start + at])
   }
 }

@@ -57,3 +57,65 @@ test "a damaged file never causes a panic" (at: u16, inserted: Text) {
   cut = at % plan_text.size
   _ = parse("{plan_text[..cut]}{inserted}{plan_text[cut + 1..]}") catch _ { return }
 }
+
+// These few names often clash: by case, by accent, or as "A" with "1-P" does with "A-1" with "P".
+table PanelName | text: Str  | key: Str {
+  upper         | "A"        | "a"
+  lower         | "a"        | "a"
+  dashed        | "A-1"      | "a-1"
+  composed      | "É"        | "é"
+  decomposed    | "E\u{301}" | "é"
+  spaced        | "Hall B"   | "hall b"
+}
+
+table PortName | text: Str | key: Str {
+  upper        | "P"       | "p"
+  lower        | "p"       | "p"
+  dashed       | "1-P"     | "1-p"
+  other        | "Q"       | "q"
+}
+
+type Few<T> = List<T> where it.size <= 3
+data SomePort { name: PortName, is_lit: Bool }
+
+// `also_lit` may name a port that the panel doesn't have.
+data SomePanel { name: PanelName, drop_mm: Millimetres, ports: Few<SomePort>, also_lit: PortName? }
+
+fn SomePanel.has_stray(self) -> Bool {
+  @also_lit is some(name) and not @ports.any(port => port.name == name)
+}
+
+fn SomePanel.json(self, tray_point: Str) -> Text {
+  var lit_names = @ports.filter(port => port.is_lit).map(port => port.name)
+  if @also_lit is some(name) { lit_names.push(name) }
+
+  ports = @ports.map(port => "\"{port.name.text}\"").join(", ")
+  lit = lit_names.map(name => "\"{name.text}\"").join(", ")
+  place = "\"tray_point\": \"{tray_point}\", \"drop_mm\": {@drop_mm}"
+  "\{\"name\": \"{@name.text}\", {place}, \"ports\": [{ports}], \"lit\": [{lit}]}"
+}
+
+test "a file is refused just when labels clash or a lit port is missing, and else is read exactly" (
+  panels: Few<SomePanel>,
+) {
+  var entries = List<Text>(), expected = List<Port>(), keys = Set<Text>()
+  for at, panel in panels {
+    entries.push(panel.json("T{at}"))
+    for port in panel.ports {
+      _ = keys.add("{panel.name.key}-{port.name.key}")
+      expected.push(Port {
+        label: "{panel.name.text}-{port.name.text}",
+        is_lit: port.is_lit or port.name == panel.also_lit,
+        tray_point: "T{at}",
+        drop_mm: panel.drop_mm,
+      })
+    }
+  }
+
+  text = `{"slack_mm": 0, "stock_mm": [], "trays": [], "panels": [` + entries.join(", ") + "]}"
+  if keys.size == expected.size and not panels.any(panel => panel.has_stray()) {
+    expect parse(text).ports.by_id.values == expected
+  } else {
+    expect parse(text) fails Invalid { .. }
+  }
+}

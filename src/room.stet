@@ -22,13 +22,24 @@ pub type Room {
 }
   claim @labels == @ports.by_id.values.map(port => port.label)
 
+  // A port is found by its own label, and so no two have the same one.
+  claim every id: PortId {
+    if @ports.get(id) is some(port) { @ports.find(unicode.name_key(port.label)) == id }
+  }
+
 pub data LabelTaken { label: Text }
 
 pub fn Room.new(trays: [Tray], stock_mm: [Length], slack_mm: Millimetres) -> Room {
+  claim result.trays.listed == trays and result.stock_mm == stock_mm and result.slack_mm == slack_mm
+  claim result.ports.by_id.values.is_empty()
+
   Room { trays: Trays.new(trays), stock_mm, slack_mm }
 }
 
 pub fn Room.add_port(edit self, port: Port) {
+  claim if succeeds { @ports.by_id.values == old @ports.by_id.values + [port] }
+  claim identical(@trays, old @trays) and @stock_mm == old @stock_mm and @slack_mm == old @slack_mm
+
   _ = @ports.add(unicode.name_key(port.label), port) else fail LabelTaken { label: port.label }
   @labels.push(port.label)
 }
