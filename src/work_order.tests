@@ -1,4 +1,7 @@
-import ./sample { plan_with }
+import random
+import ./generated { ModelJumper, ModelRoom }
+import ./plan_file
+import ./sample { plan_with, port_id }
 
 test "a work order lists the jumpers in order, and counts each stock length" {
   plan =
@@ -26,3 +29,22 @@ test "jumpers of one length are counted together" {
 }
 
 test "an empty plan says so" { expect text(plan_with([])) == "Work order: 0 jumpers\n" }
+
+test "in any room, the order reads back as the jumpers that were accepted and not undone" (
+  seed: u64,
+) {
+  model = ModelRoom.new(seed)
+  var plan = Plan.new(plan_file.parse(model.plan_text)), expected = List<ModelJumper>()
+  var rng = random.new(seed), dark = model.ports.filter(port => not port.is_lit)
+  rng.shuffle(edit dark)
+  for at in 1..dark.size by 2 {
+    (first, second) = (dark[at - 1].label, dark[at].label)
+    if model.jumper(first, second) is some(accepted) {
+      plan.accept(jumper.between(plan.room, port_id(plan.room, first), port_id(plan.room, second)))
+      expected.push(accepted)
+    }
+
+    if rng.below(5) == 0 { expect (plan.undo() is none) == (expected.pop() is none) }
+    model.expect_order(text(plan), expected)
+  }
+}
