@@ -6,10 +6,14 @@ import system
 import terminal
 import extra/term_ui as ui
 import ./app { App }
+import ./order_file
 import ./plan_file
 import ./room { Room }
 import ./view
 import ./work_order
+
+// Nothing changes a file but the one function that won't replace someone else's.
+claim never uses files except [files.read, order_file.OrderFile.write]
 
 // Picks fiber jumpers for the room that PLAN describes, and writes their work order to ORDER.
 data Options {

@@ -15,7 +15,11 @@ pub type OrderFile {
 // The file holds something that this session didn't put there.
 pub data NotOurs {}
 
-pub fn OrderFile.new(path: Path) -> OrderFile { OrderFile { path } }
+pub fn OrderFile.new(path: Path) -> OrderFile {
+  claim result.path == path and result.own_texts.is_empty()
+
+  OrderFile { path }
+}
 
 // Whether the file lists this plan's jumpers. A plan that starts empty needs no file.
 pub fn OrderFile.is_current(self, plan: Plan) -> Bool {
@@ -24,10 +28,20 @@ pub fn OrderFile.is_current(self, plan: Plan) -> Bool {
 
 pub fn OrderFile.write(edit self, plan: Plan) {
   claim succeeds == @is_current(plan)
+  claim if succeeds { @own_texts == [work_order.text(plan)] } else { @written is none }
+  claim succeeds == io.update returned _
+  claim before io.update(path, _, _, _) { path == old @path }
+  claim never uses files except [io.update]
+
+  // Nothing counts as the session's own unless it has tried to write it.
+  claim every own in @own_texts { own == work_order.text(plan) or (old @own_texts).has(own) }
 
   text = work_order.text(plan)
   @written = none
   io.update(@path, wait: 5s, found => {
+    claim succeeds == (found is none or any own in old @own_texts { found == own.bytes })
+    claim if succeeds { result == text.bytes }
+
     if found is some(bytes) and not @own_texts.any(own => own.bytes == bytes) { fail NotOurs {} }
     @own_texts.push_unique(text)
     copy text.bytes
