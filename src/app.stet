@@ -1,6 +1,6 @@
 // The state of the screen, and what the technician can do to it.
 import io
-import ./jumper { Jumper, Refusal }
+import ./jumper { Jumper, Refusal, can_join }
 import ./order_file { NotOurs, OrderFile }
 import ./picker { Picker }
 import ./room { PortId, Room }
@@ -9,14 +9,18 @@ import ./wording { mm }
 // What came of the technician's last action.
 pub type Notice = done(Text) | problem(Text)
 
-pub data App {
-  picker: Picker,
+pub type App {
+  pub readonly picker: Picker,
   order: OrderFile,
   // A position in the picker's offered ports, or 0 if there are none.
-  selected: Size = 0,
-  notice: Notice? = none,
-  is_confirming_quit: Bool = false,
+  pub selected: Size = 0,
+  pub readonly notice: Notice? = none,
+  pub is_confirming_quit: Bool = false,
 }
+  claim every method { identical(@picker.plan.room, old @picker.plan.room) }
+
+  // The plan changes only when the technician accepts or undoes a jumper.
+  claim every method except [accept, undo] { identical(@picker.plan, old @picker.plan) }
 
 pub fn App.new(take room: Room, order_path: Path) -> App {
   claim identical(result.picker.plan.room.value, room)
@@ -40,6 +44,10 @@ pub fn App.search(edit self, typed: Str) {
 
 // If what's typed is the whole label of a port that isn't offered, says why it isn't.
 pub fn App.why_withheld(self) -> Text? {
+  claim (result is not none)
+    == (@picker.plan.room.find(@picker.typed) is some(port)
+      and (port == @picker.first or not @picker.plan.is_free(port)))
+
   port = try @picker.plan.room.find(@picker.typed)
   if @picker.plan.is_free(port) and port != @picker.first { return none }
 
@@ -55,6 +63,22 @@ pub fn App.why_withheld(self) -> Text? {
 }
 
 pub fn App.choose_selected(edit self) {
+  // Either the selected port becomes the next end, or nothing changes and the screen says why.
+  claim if @notice is some(:problem(_)) {
+    identical(@picker, old @picker)
+  } else {
+    (old @picker.offered).get(old @selected) is some(port) and match old @picker.first {
+      none => @picker.first == port
+      some(first) => @picker.proposal?.first == first and @picker.proposal?.second == port
+    }
+  }
+
+  claim (@notice is some(:problem(_))) == match (old @picker.offered).get(old @selected) {
+    none => true
+    some(port) => (old @selected == 0 and (old self).why_withheld() is not none)
+      or (old @picker.first is some(first) and not can_join(@picker.plan.room, first, port))
+  }
+
   // Someone who types R1-PP1-P1 and Enter doesn't want the next best match, R1-PP1-P10.
   if @selected == 0 and @why_withheld() is some(reason) {
     @notice = :problem("Refused: {reason}")
@@ -84,7 +108,12 @@ fn explain(refusal: Refusal, room: Room) -> Text {
   }
 }
 
-pub fn App.accept(edit self, proposal: Jumper) {
+pub fn App.accept(edit self) {
+  require @picker.proposal is not none
+  claim old @picker.proposal is some(proposed)
+    and @picker.plan.jumpers.values == old @picker.plan.jumpers.values + [proposed]
+
+  proposal = @picker.proposal else panic("there's a proposal")
   @picker.accept()
   @start_list()
   @notice = :done("Added {@ends(proposal)}, {mm(proposal.length_mm)}.")
@@ -96,6 +125,9 @@ pub fn App.go_back(edit self) {
 }
 
 pub fn App.undo(edit self) {
+  spec before = old @picker.plan.jumpers.values
+  claim @picker.plan.jumpers.values == before[..max(before.size - 1, 0)]
+
   undone = @picker.undo() else {
     @notice = :problem("There's no jumper to undo.")
     return
@@ -106,6 +138,12 @@ pub fn App.undo(edit self) {
 }
 
 pub fn App.write_order(edit self) {
+  claim before OrderFile.write(_, plan) { identical(plan, old @picker.plan) }
+
+  // The screen says that the order was written just when it was.
+  claim (@notice is some(:done(_))) == OrderFile.write returned _
+  claim @has_unwritten_changes() == (@notice is some(:problem(_)))
+
   @order.write(@picker.plan) catch e {
     @notice = :problem(match e {
       NotOurs(_) => "Not written: someone else has made or changed the work order's file."

@@ -89,7 +89,7 @@ fn proposal_dialog(edit app: App, proposal: Jumper) {
       fact("Route", unicode.truncate(along(proposal.route), max_route_columns))
     })
 
-    if ui.is_pressed(:enter, help: "accept") { app.accept(proposal) }
+    if ui.is_pressed(:enter, help: "accept") { app.accept() }
     if ui.is_pressed(:escape, help: "back") { app.go_back() }
     ui.key_help()
   })
