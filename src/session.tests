@@ -1,0 +1,247 @@
+// A technician presses keys at random in a generated room, and goes by what's on the screen.
+import random
+import system { FakeDisk }
+import extra/term_ui as ui
+import extra/tui { Frame }
+import ./app { App }
+import ./generated { ModelJumper, ModelRoom, cells, model_mm }
+import ./plan_file
+import ./view
+
+with Fs, Disk, FileInfo, FileControl = FakeDisk.new()
+
+// The screen is low, so that the list of ports often has to scroll.
+const screen_size = (100, 13)
+const input_columns = 40
+const port_rows = 7
+const plan_rows = 9
+
+type Step = type_text(Text) | backspace | move(keys: Text) | enter | escape | undo | write
+
+fn Step.keys(self) -> Text {
+  match self {
+    :type_text(keys) | :move(keys) => keys
+    :backspace => "\x7f"
+    :enter => "\r"
+    :escape => "\x1b"
+    :undo => "\x1a"
+    :write => "\x13"
+  }
+}
+
+const fragments: List<Text> = ["r", "R1", "p", "1", "2", "-", " ", "e", "p2 r", "11 "]
+
+// Up, Down, Page Up, Page Down and the wheel.
+const moves: List<Text> = ["\x1b[A", "\x1b[B", "\x1b[5~", "\x1b[6~", "\x1b[<65;5;5M"]
+
+// A session in the words of SPEC.md, README.md and NOTES.md.
+data Model {
+  room: ModelRoom,
+  typed: Text = "",
+  first: Text? = none,
+  proposal: ModelJumper? = none,
+  jumpers: List<ModelJumper> = [],
+  written: List<ModelJumper>? = none,
+}
+
+fn Model.some_step(self, edit rng: random.Rng, is_searching: Bool) -> Step {
+  if not is_searching and rng.below(2) == 0 { return :move("\t") }
+  if @offered().is_empty() and not @typed.is_empty() and rng.below(2) == 0 { return :escape }
+
+  match rng.below(40) {
+    0..=4 => :type_text(fragments[rng.below(fragments.size)])
+    5..=7 => :type_text(@room.ports[rng.below(@room.ports.size)].label)
+    8 => :backspace
+    9..=15 => :move(moves[rng.below(moves.size)])
+    16..=17 => :move("\x1b[<0;5;{4 + rng.below(port_rows)}M")  // a click on one of the ports
+    18 => :move("\t")
+    19..=21 => :escape
+    22..=23 => :undo
+    24..=26 => :write
+    else => :enter
+  }
+}
+
+fn folded(text: Str) -> Text { text.replace("É", "e").lower_ascii() }
+
+fn has_in_order(label: Str, fragment: Str) -> Bool {
+  var matched = 0
+  for letter in label.bytes {
+    if fragment.get(matched) == letter { matched += 1 }
+  }
+
+  matched == fragment.size
+}
+
+fn Model.can_choose(self, label: Str) -> Bool {
+  not @room.port(label).is_lit
+    and label != @first
+    and not @jumpers.any(jumper => label == jumper.first or label == jumper.second)
+}
+
+fn Model.offered(self) -> List<Text> {
+  @room.ports.map(port => copy port.label).filter(label => {
+    @can_choose(label) and folded(@typed).words().all(word => has_in_order(folded(label), word))
+  })
+}
+
+fn Model.names_withheld_port(self) -> Bool {
+  @room.ports.any(port => {
+    port.label.lower_ascii() == @typed.trim().lower_ascii() and not @can_choose(port.label)
+  })
+}
+
+// `selected` is the label that was drawn as selected when the key was pressed, or else is empty.
+fn Model.take_step(edit self, step: Step, is_searching: Bool, selected: Str, is_on_top: Bool) {
+  if @proposal is some(proposal) {
+    if step is :enter {
+      @jumpers.push(proposal)
+      (@first, @typed) = (none, "")
+    }
+
+    if step is :enter | :escape { @proposal = none }
+    return
+  }
+
+  match step {
+    :type_text(text) => if is_searching { @typed.add(text) }
+    :backspace => if is_searching { _ = @typed.pop() }
+    :move(_) => {}
+    :enter => if not selected.is_empty() and not (is_on_top and @names_withheld_port()) {
+      @choose(selected)
+    }
+    :escape => if @typed.is_empty() { @first = none } else { @typed = "" }
+    :undo => _ = @jumpers.pop()
+    :write => @written = @jumpers
+  }
+}
+
+fn Model.choose(edit self, label: Str) {
+  if @first is some(first) {
+    @proposal = @room.jumper(first, label)
+  } else {
+    (@first, @typed) = (label, "")
+  }
+}
+
+// Returns each line's text between its border at this position and the next, less any scroll bar.
+fn pane(frame: Frame, border: Size) -> List<Text> {
+  frame.text().replace("┃", " ").lines().filter_map(line => {
+    line.split_text("│").get(border + 1).map(text => copy text.trim())
+  })
+}
+
+fn Model.expect_proposal(self, frame: Frame, proposal: ModelJumper) {
+  rows = frame.text().lines().flat_map(line => line.split_text("│").map(text => cells(text)))
+  expect rows.has(["From", proposal.first]) and rows.has(["To", proposal.second])
+  expect rows.has(["Tray path", model_mm(proposal.path_mm)])
+  expect rows.has(["Needs", model_mm(proposal.path_mm + 2 * @room.slack_mm)])
+  expect rows.has(["Jumper", model_mm(proposal.length_mm)])
+}
+
+fn Model.expect_ports(self, frame: Frame, is_searching: Bool) {
+  title = if @first is some(first) { "Second end, from {first}" } else { "First end" }
+  expect frame.text().starts_with("╭ {title} ─")
+
+  lines = pane(frame, 0)
+  offered = @offered()
+  if @typed.char_count() < input_columns {
+    expect lines[0] == if @typed.is_empty() { "Type part of a label" } else { @typed.trim() }
+  } else {
+    expect not lines[0].is_empty() and @typed.trim().ends_with(lines[0])
+  }
+
+  expect lines[1].starts_with("{offered.size} free port")
+
+  listed = Set.of(lines[2..].filter(line => not line.is_empty()))
+  expect listed.size == min(offered.size, port_rows) and Set.of(offered).has_all(listed)
+
+  // Enter takes the selected row, so the technician has to be able to see which one that is.
+  selected = ui.highlighted_text(frame).trim()
+  expect if is_searching and not offered.is_empty() {
+    listed.has(selected)
+  } else {
+    selected.is_empty()
+  }
+}
+
+fn Model.expect_plan(self, frame: Frame) {
+  expect frame.text().contains("Plan: {@jumpers.size} jumper")
+  expect frame.text().contains(", not written") == (@jumpers != (@written else []))
+
+  shown = pane(frame, 2).map(line => cells(line).join(", ")).filter(line => not line.is_empty())
+  rows = @jumpers.map(jumper => "{jumper.first} to {jumper.second}, {model_mm(jumper.length_mm)}")
+  expect shown.size == min(rows.size, plan_rows)
+  expect any skipped in 0..=rows.size - shown.size { rows[skipped..skipped + shown.size] == shown }
+}
+
+fn Model.expect_file(self) {
+  saved = Fs.files.get("order.txt")
+  expect (saved is none) == (@written is none)
+  if saved is some(order) and @written is some(jumpers) {
+    @room.expect_order(order.utf8_lossy(), jumpers)
+  }
+}
+
+type Desk { app: App, session: ui.Session }
+
+fn Desk.new(room: ModelRoom) -> Desk {
+  Desk {
+    app: App.new(plan_file.parse(room.plan_text), "order.txt"),
+    session: ui.Session.new(screen_size),
+  }
+}
+
+fn Desk.draw(edit self) -> Frame {
+  @session.render((edit provider) => with ui.View = edit provider { view.show(edit @app) })
+}
+
+fn Desk.is_searching(self) -> Bool { @session.focused_name() != "plan" }
+
+// Checks the screen and the file after every step, and returns the steps.
+fn play(edit model: Model, seed: u64) -> List<Step> {
+  var desk = Desk.new(model.room), rng = random.new(seed), steps = List<Step>()
+  var frame = desk.draw()
+  for _ in 0..60 {
+    step = model.some_step(edit rng, desk.is_searching())
+    selected = ui.highlighted_text(frame).trim()
+    model.take_step(step, desk.is_searching(), selected, is_on_top: desk.app.selected == 0)
+    desk.session.send_keys(step.keys())
+    frame = desk.draw()
+    steps.push(step)
+
+    expect frame.text().contains("Add this jumper?") == (model.proposal is not none)
+    if model.proposal is some(proposal) {
+      model.expect_proposal(frame, proposal)
+    } else {
+      model.expect_ports(frame, desk.is_searching())
+      model.expect_plan(frame)
+    }
+
+    model.expect_file()
+  }
+
+  steps
+}
+
+test "Enter takes the row that's selected, and the jumper that's shown is accepted and written" (
+  seed: u64,
+) {
+  run_as_written()
+  set_time_limit(120s)
+  var model = Model { room: ModelRoom.new(seed) }
+  steps = play(edit model, seed)
+
+  // Keys that arrive together, as on a slow link, do the same.
+  _ = Fs.files.swap_remove("order.txt")
+  var hurried = Desk.new(model.room)
+  for step in steps { hurried.session.send_keys(step.keys()) }
+  frame = hurried.draw()
+  if model.proposal is some(proposal) {
+    model.expect_proposal(frame, proposal)
+  } else {
+    model.expect_plan(frame)
+  }
+
+  model.expect_file()
+}
