@@ -15,6 +15,7 @@
 
 ## Other rules
 - Labels that have the typed fragments in order are listed first. With nothing typed, ports are in the plan file's order.
+- A label that's wider than the list wraps onto more rows, and is never cut short there.
 - If the typed text is the whole label of a port that isn't offered, the screen says why, and Enter refuses instead of choosing the next best match. Typing more, or moving the selection down, still chooses another port.
 - A refused pair, or an undo, leaves the first end chosen.
 - A plan file is refused if it has an unknown or repeated field, two labels that differ at most in case, a lit port that its panel doesn't have, or a name that is empty, unprintable or has a space at either end.

@@ -49,7 +49,8 @@ fn ports_panel(edit app: App) {
     offered = app.picker.offered[..]
     ui.label(offered.size.with_noun("free port"), style: muted)
     app.selected = ui.list("ports", offered.size, app.selected, takes_focus: false, at => {
-      ui.styled_text(highlighted(app.label(offered[at]), app.picker.typed), wraps: false)
+      // This wraps, since the end of a label is what tells a panel's ports apart.
+      ui.styled_text(highlighted(app.label(offered[at]), app.picker.typed))
     })
   })
 }

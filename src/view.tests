@@ -177,3 +177,12 @@ test "a screen of any size can be drawn" (columns: u8, rows: u8) {
   _ = desk.press("{pair}\r\r\r")
   expect desk.app.picker.proposal is not none and desk.app.picker.plan.jumpers.size() == 1
 }
+
+test "a label that's wider than the list is shown whole, so that two ports never look alike" {
+  panel = "BUILDING7-HALL2-ROW14-RACK12-PANEL03"
+  var desk = Desk.new()
+  desk.app = App.new(plan_file.parse(plan_text.replace("R1-PP1", panel)), "order.txt")
+  expect ui.highlighted_text(desk.press(down)).words().list().join("") == "{panel}-P3"
+  expect desk.press("\r").text().contains("Second end")
+    and desk.app.picker.first == desk.app.picker.plan.room.find("{panel}-P3")
+}
