@@ -44,6 +44,12 @@ test "the terminal is put back after SIGTERM" {
   expect Terminal.mode is :normal and Signals.exit_signal == :term
 }
 
+test "a wrong command line exits with 2" {
+  Env.arguments = ["room.json"]
+  if each(false, true) { Env.arguments.extend(["order.txt", "extra.txt"]) }
+  expect main() == 2
+}
+
 test "it says so if there's no terminal" {
   Terminal.attached = false
   expect main() == 1 and has_logged("can't use the terminal")

@@ -205,6 +205,7 @@ fn play(edit model: Model, seed: u64) -> List<Step> {
   for _ in 0..60 {
     step = model.some_step(edit rng, desk.is_searching())
     selected = ui.highlighted_text(frame).trim()
+    offered_before = model.offered()
     model.take_step(step, desk.is_searching(), selected, is_on_top: desk.app.selected == 0)
     desk.session.send_keys(step.keys())
     frame = desk.draw()
@@ -216,6 +217,11 @@ fn play(edit model: Model, seed: u64) -> List<Step> {
     } else {
       model.expect_ports(frame, desk.is_searching())
       model.expect_plan(frame)
+    }
+
+    // When the list changes, the selection mustn't stay at a position that's now another port's.
+    if model.offered() != offered_before and desk.is_searching() {
+      expect desk.app.selected == 0 and ui.highlighted_text(frame).trim() == pane(frame, 0)[2]
     }
 
     model.expect_file()

@@ -186,3 +186,20 @@ test "a label that's wider than the list is shown whole, so that two ports never
   expect desk.press("\r").text().contains("Second end")
     and desk.app.picker.first == desk.app.picker.plan.room.find("{panel}-P3")
 }
+
+test "with nothing in stock, a pair is refused and the screen says so" {
+  var desk = Desk.new()
+  desk.app = App.new(plan_file.parse(plan_text.replace("5000, 2000, 10000, 3000", "")), "order.txt")
+  expect desk.press(pair).text().contains("it needs 3,000 mm, and there are no stock lengths.")
+}
+
+test "a work order that someone else has edited is left alone, and the screen says so" {
+  run_as_written()
+  var desk = Desk.new()
+  _ = desk.press("{pair}\r{write}")
+  Fs.files["order.txt"] = copy "Ann's notes".bytes
+
+  screen = desk.press(write).text()
+  expect screen.contains("Not written: someone else") and screen.contains("1 jumper, not written")
+  expect Fs.files["order.txt"] == "Ann's notes"
+}
