@@ -41,6 +41,7 @@ pub fn parse(text: Str) -> Room {
   trays = file.trays.map(tray => Tray { from: tray.from, to: tray.to, length_mm: tray.length_mm })
   var room = Room.new(trays, file.stock_mm, file.slack_mm)
   for at, panel in file.panels {
+    // The room has the ports of the panels so far.
     invariant has_lengths(file, room) and has_ports(file.panels[..at], room.ports.by_id.values)
 
     add_panel(edit room, panel)
@@ -68,9 +69,6 @@ fn add_panel(edit room: Room, panel: PanelEntry) {
 
   lit = Set.of(panel.lit)
   for done, name in panel.ports {
-    invariant identical(room.trays, old room.trays)
-      and room.stock_mm == old room.stock_mm
-      and room.slack_mm == old room.slack_mm
     invariant room.ports.by_id.values.size == before.size + done
       and before.is_prefix_of(room.ports.by_id.values)
     invariant every at in 0..done {
@@ -163,6 +161,7 @@ proof fn lit_port_is_listed(panels: [PanelEntry], ports: [Port], panel: Size, na
   if panel < panels.size - 1 {
     lit_port_is_listed(panels[..panels.size - 1], ports[..start], panel, name)
   } else if last.ports.find(name) is some(at) {
+    // This is the port that the claim asks for.
     prove last.is_port(name, ports[start + at])
   }
 }

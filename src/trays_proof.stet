@@ -51,8 +51,9 @@ proof fn distance_is_limited(trays: Trays, paths: graph.ShortestPaths, node: Siz
   decreases count_nearer(paths, trays.names.size, node)
 
   if paths.cost_spec(node) == 0 { return }
-  prove paths.last_step(node) is not none
   (previous, edge) = paths.last_step(node) else return
+
+  // The point before this one is one tray nearer.
   last_step_is_a_tray(trays, paths, node, previous, edge)
   fewer_are_nearer(paths, trays.names.size, previous, node)
   distance_is_limited(trays, paths, previous)
@@ -66,16 +67,10 @@ proof fn no_tray_is_a_shortcut(trays: Trays, paths: graph.ShortestPaths, at: Siz
   claim trays.is_no_shortcut(paths, tray.to, tray.from, tray.length_mm)
 
   (one, other) = trays.edges[at]
-  prove trays.numbers.get(tray.from) == one and trays.numbers.get(tray.to) == other
-  prove trays.lengths_mm[at] == tray.length_mm
+
+  // The search tried this tray from each end that it reached, and neither sum looks like "no path".
   if paths.has_path(one) { distance_is_limited(trays, paths, one) }
   if paths.has_path(other) { distance_is_limited(trays, paths, other) }
-  prove trays.network.has_numbered_edge(one, other, at)
-  prove trays.network.has_numbered_edge(other, one, at)
-  prove not paths.has_path(one) or paths.cost_spec(other) <= paths.cost_spec(one) + tray.length_mm
-  prove not paths.has_path(other) or paths.cost_spec(one) <= paths.cost_spec(other) + tray.length_mm
-  prove not paths.has_path(one) or paths.has_path(other)
-  prove not paths.has_path(other) or paths.has_path(one)
 }
 
 proof fn no_way_is_a_shortcut(
@@ -121,11 +116,6 @@ proof fn last_step_is_a_tray(
   claim previous < trays.names.size and edge < trays.listed.size
   claim trays.listed[edge].joins(trays.names[previous], trays.names[node])
   claim paths.cost_spec(node) == paths.cost_spec(previous) + trays.listed[edge].length_mm
-
-  prove edge < trays.listed.size
-  prove trays.network.has_numbered_edge(previous, node, edge)
-  prove trays.edges[edge] == (Int(previous), Int(node))
-    or trays.edges[edge] == (Int(node), Int(previous))
 }
 
 // This covers the answers that need no search.

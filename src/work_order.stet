@@ -33,6 +33,8 @@ fn jumper_rows(plan: Plan) -> List<List<Text>> {
   var rows: List<List<Text>> = [jumper_headings]
   for at, jumper in plan.jumpers.values {
     invariant rows.size == at + 1 and rows[0] == jumper_headings
+
+    // Each jumper so far has its row.
     invariant every done in 0..at {
       is_row(plan.room, rows[done + 1], done + 1, plan.jumpers.values[done])
     }
