@@ -37,16 +37,27 @@ Every field is required, and lengths are whole millimetres. A port's label is it
 The tray path is both drops and the shortest route along the trays. A jumper has to cover that, and `slack_mm` at each end. So R11-PP1-P2 to R12-PP3-P17 needs 400 + 600 + 650 + 2 × 300 = 2,250 mm, and gets a jumper of 3,000.
 
 ## What's proved
-For any room that has been loaded, and any choosing, accepting and undoing:
-- No port is offered that is lit, in the plan or the first end. Every other port that the search finds is offered.
-- Every proposed or planned jumper is the shortest in stock that covers the route that was found, both drops and the slack at both ends. A pair is refused just when no route was found or no stock length reaches.
-- Every jumper joins two different ports of the room, neither of them lit, and no port is in two jumpers.
-- Accepting adds the proposed jumper to the end of the plan. Undo removes the last one and no other, and frees its ports.
+For any plan file that's accepted, and any choosing, accepting and undoing:
+- **The room is the plan file's.** It has the file's trays, stock, slack and ports, and no others. Each port has its own panel's drop and tray point, and is lit just when that panel says so. No two ports share a label, and the session never changes the room.
+- **No port is offered that is lit, in the plan or the first end.** Every other port that the search finds is offered.
+- **A jumper's route is real, and none is shorter.** It follows the file's trays from one end's tray point to the other's, and its length is their sum.
+- **Every proposed or planned jumper is the shortest in stock that covers** that route, both drops and the slack at both ends. A pair is refused just when no stock length would reach along any route.
+- **Every jumper joins two different ports** of the room, neither of them lit, and no port is in two jumpers.
+- **Choosing takes the port at the selected position,** unless there's none, the pair is refused, or the selection is on the top row and the typed text is the whole label of a port that isn't offered.
+- **Accepting adds the proposed jumper** to the end of the plan. Undo removes the last one and no other, and frees its ports. Nothing else changes the plan.
+- **The work order's rows are the plan's jumpers,** one each and in order, with their own labels, lengths and routes. Its stock list has each length that's used once, with the number of jumpers of that length.
+- **A write saves the current plan's order,** and the session counts it as written just when the save has succeeded. Nothing else in the program changes a file.
+
+These proofs rely on the claims of Stet's libraries, including its JSON reader and its graph search. They're about calls that return, so they don't rule out a panic or a hang. They stop short of the screen, the layout of the work order and the disk.
+
+## What's checked at run time
+Each write first reads the work order's file, and is refused unless that's missing or holds an order that this session has written or tried to write. It's proved that no write skips this check. Sessions take turns, but if another program, such as an editor, saves in the instant between the check and the write, its change is lost.
 
 ## What's only tested
-- Finding the shortest route, which is compared with a search of every route on generated trays.
-- Reading the plan file, including which ports are lit.
+- That a valid plan file is accepted, and that a malformed one is refused. Clashing labels and stray lit ports are tried on generated files.
 - Matching, ranking and highlighting labels.
-- The screen and its keys.
-- The work order's text, and writing it: with a failing disk, a power cut and two sessions at once. That the file holds nothing but this session's own order is checked at each write.
+- The screen and its keys: that the row drawn as selected is the port that Enter takes, and that the jumper shown is the one accepted and written. Generated sessions in generated rooms are compared with a plain model after every step, and then replayed with all their keys sent at once. Quitting is tried on fixed sessions.
+- Laying out the work order's heading and tables as text, which is read back in generated rooms.
+- Saving it: with a failing disk, a power cut and two sessions at once.
+- Starting and stopping: opening the files that the command line names, the exit codes, and printing a plan that wasn't written.
 - The built program, on a terminal, in a room of 96,000 ports.
