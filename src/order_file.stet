@@ -31,6 +31,7 @@ pub fn OrderFile.write(edit self, plan: Plan) {
   claim if succeeds { @own_texts == [work_order.text(plan)] } else { @written is none }
   claim succeeds == io.update returned _
   claim before io.update(path, _, _, _) { path == old @path }
+  claim io.update.calls.size <= 1
   claim never uses files except [io.update]
 
   // Nothing counts as the session's own unless it has tried to write it.
