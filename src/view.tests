@@ -203,3 +203,11 @@ test "a work order that someone else has edited is left alone, and the screen sa
   expect screen.contains("Not written: someone else") and screen.contains("1 jumper, not written")
   expect Fs.files["order.txt"] == "Ann's notes"
 }
+
+test "Enter on a free port's whole label takes that port, and not a similar one" {
+  (wanted, similar) = each(("R1 1", "R11"), ("SÜD", "SUD"))
+  var desk = Desk.new()
+  room = plan_file.parse(plan_text.replace("R3-PP1", similar).replace("R4-PP1", wanted))
+  desk.app = App.new(room, "order.txt")
+  expect desk.press("{wanted}-P1\r").text().contains("Second end, from {wanted}-P1")
+}
