@@ -15,6 +15,11 @@ pub type Picker {
   // No port is offered that's lit, in the plan or the first end.
   claim every port in @offered { @plan.is_free(port) and port != @first }
 
+  // A port whose whole label is typed is at the top of the list, unless it can't be offered.
+  claim if @plan.room.find(@typed) is some(named) and @plan.is_free(named) and named != @first {
+    @offered.first() == named
+  }
+
   // The list is never out of date.
   claim @offered == offers(@plan, @first, @typed)
 
@@ -30,6 +35,10 @@ fn offers(plan: Plan, first: PortId?, typed: Str) -> List<PortId> {
   // Nothing else that the search finds is held back.
   claim every port in plan.room.search(typed) {
     result.has(port) or not plan.is_free(port) or port == first
+  }
+
+  claim if plan.room.find(typed) is some(named) and plan.is_free(named) and named != first {
+    result.first() == named
   }
 
   plan.room.search(typed).filter(port => plan.is_free(port) and port != first)

@@ -58,6 +58,8 @@ pub fn Room.label(self, port: PortId) -> Str { @ports.at(port).label }
 // Fragments may match in any order, and may share letters, so "r12 pp3 12" matches every port of
 // R12-PP3. The labels that have the fragments one after another are the ones that were meant.
 pub fn Room.search(self, typed: Str) -> List<PortId> {
+  claim if @find(typed) is some(named) { result.first() == named }
+
   var positions = Set.of(ordered_query(typed).best_match_indexes(@labels, @labels.size))
   if typed.contains(" ") {
     positions.extend(query(typed).best_match_indexes(@labels, @labels.size))
