@@ -40,6 +40,7 @@ The tray path is both drops and the shortest route along the trays. A jumper has
 For any plan file that's accepted, and any choosing, accepting and undoing:
 - **The room is the plan file's.** It has the file's trays, stock, slack and ports, and no others. Each port has its own panel's drop and tray point, and is lit just when that panel says so. No two ports share a label, and the session never changes the room.
 - **No port is offered that is lit, in the plan or the first end.** Every other port that the search finds is offered.
+- **A port whose whole label is typed is at the top of the list,** if it can be offered.
 - **A jumper's route is real, and none is shorter.** It follows the file's trays from one end's tray point to the other's, and its length is their sum.
 - **Every proposed or planned jumper is the shortest in stock that covers** that route, both drops and the slack at both ends. A pair is refused just when no stock length would reach along any route.
 - **Every jumper joins two different ports** of the room, neither of them lit, and no port is in two jumpers.
@@ -55,7 +56,7 @@ Each write first reads the work order's file, and is refused unless that's missi
 
 ## What's only tested
 - That a valid plan file is accepted, and that a malformed one is refused. Clashing labels and stray lit ports are tried on generated files.
-- Matching, ranking and highlighting labels.
+- Matching, ranking and highlighting labels by their fragments.
 - The screen and its keys: that the row drawn as selected is the port that Enter takes, and that the jumper shown is the one accepted and written. Generated sessions in generated rooms are compared with a plain model after every step, and then replayed with all their keys sent at once. Quitting is tried on fixed sessions.
 - Laying out the work order's heading and tables as text, which is read back in generated rooms.
 - Saving it: with a failing disk, a power cut and two sessions at once.

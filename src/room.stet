@@ -54,12 +54,18 @@ pub fn Room.find(self, label: Str) -> PortId? {
 pub fn Room.label(self, port: PortId) -> Str { @ports.at(port).label }
 
 // Returns every port whose label matches what's typed, lit or not, with the best match first.
-//
-// Fragments may match in any order, and may share letters, so "r12 pp3 12" matches every port of
-// R12-PP3. The labels that have the fragments one after another are the ones that were meant.
 pub fn Room.search(self, typed: Str) -> List<PortId> {
   claim if @find(typed) is some(named) { result.first() == named }
 
+  // Matching ignores spaces and accents, so it may rank a similar label above the very one typed.
+  matches = @fuzzy_matches(typed)
+  named = @find(typed) else return matches
+  [named] + matches.filter(port => port != named)
+}
+
+// Fragments may match in any order, and may share letters, so "r12 pp3 12" matches every port of
+// R12-PP3. The labels that have the fragments one after another are the ones that were meant.
+fn Room.fuzzy_matches(self, typed: Str) -> List<PortId> {
   var positions = Set.of(ordered_query(typed).best_match_indexes(@labels, @labels.size))
   if typed.contains(" ") {
     positions.extend(query(typed).best_match_indexes(@labels, @labels.size))
