@@ -43,6 +43,12 @@ test "labels that have the fragments one after another come first" {
   expect matched_offsets("R12-PP3-P17", "17 r") == [0, 9, 10]
 }
 
+test "a space keeps two numbers apart" {
+  room = room_with(["R1-PP1-P2", "R1-PP1-P11", "R1-PP11-P1", "R1-PP12-P1"])
+  expect found(room, "r1 pp1 2")[0] == "R1-PP1-P2"
+  expect found(room, "r1 pp11 1")[0] == "R1-PP11-P1"
+}
+
 type Key = r | p | one | two | dash | space
 
 fn has_in_order(label: Str, fragment: Str) -> Bool {
