@@ -1,3 +1,4 @@
+import random
 import ./sample { sample_room }
 
 fn found(room: Room, typed: Str) -> List<Text> {
@@ -47,6 +48,29 @@ test "a space keeps two numbers apart" {
   room = room_with(["R1-PP1-P2", "R1-PP1-P11", "R1-PP11-P1", "R1-PP12-P1"])
   expect found(room, "r1 pp1 2")[0] == "R1-PP1-P2"
   expect found(room, "r1 pp11 1")[0] == "R1-PP11-P1"
+}
+
+// One of these numbers often begins another, or is two others run together.
+const place_numbers: List<Int> = [1, 2, 10, 11, 12, 21, 112]
+
+test "typing a port's rack, panel and number puts it first, in any room" (seed: u64) {
+  var rng = random.new(seed), places = Set<(Int, Int, Int)>()
+  for _ in 0..150 {
+    numbers = List.filled_by(3, _ => place_numbers[rng.below(place_numbers.size)])
+    places.add((numbers[0], numbers[1], numbers[2]))
+  }
+
+  digits = 1 + rng.below(2)
+  labels = places.map(((rack, panel, port)) => {
+    "R{rack.zero_pad(digits)}-PP{panel.zero_pad(digits)}-P{port.zero_pad(digits)}"
+  })
+
+  room = room_with(labels)
+  for at, (rack, panel, port) in places.keys()[..10] {
+    for typed in ["r{rack} pp{panel} {port}", "r{rack}pp{panel}p{port}", "{rack} {panel} {port}"] {
+      expect found(room, typed)[0] == labels[at]
+    }
+  }
 }
 
 type Key = r | p | one | two | dash | space
