@@ -14,7 +14,7 @@
 6. The work order has exactly the jumpers that I accepted, and writing it never destroys a file that this session didn't write.
 
 ## Other rules
-- Labels that have the typed fragments in order are listed first. With nothing typed, ports are in the plan file's order.
+- A label that's typed in full is listed first. Next come those that have the typed fragments in order, led by those that have each typed number whole, so `pp1 2` finds PP1-P2 or PP01-P02 before PP12. With nothing typed, ports are in the plan file's order.
 - A label that's wider than the list wraps onto more rows, and is never cut short there.
 - If the typed text is the whole label of a port that isn't offered, the screen says why, and Enter refuses instead of choosing the next best match. Typing more, or moving the selection down, still chooses another port.
 - A refused pair, or an undo, leaves the first end chosen.

@@ -66,12 +66,37 @@ pub fn Room.search(self, typed: Str) -> List<PortId> {
 // Fragments may match in any order, and may share letters, so "r12 pp3 12" matches every port of
 // R12-PP3. The labels that have the fragments one after another are the ones that were meant.
 fn Room.fuzzy_matches(self, typed: Str) -> List<PortId> {
-  var positions = Set.of(ordered_query(typed).best_match_indexes(@labels, @labels.size))
+  in_order = ordered_query(typed).best_match_indexes(@labels, @labels.size)
+
+  // That query runs the fragments together, so by itself it would take "pp1 2" for PP12.
+  numbers = numbers_in(typed)
+  var positions = Set.of(in_order.filter(at => has_numbers(@labels[at], numbers)))
+  positions.extend(in_order)
   if typed.contains(" ") {
     positions.extend(query(typed).best_match_indexes(@labels, @labels.size))
   }
 
   positions.map(at => @ports.by_id.id_at(at))
+}
+
+// Whether these are among the label's numbers, in order. P02 has the number 2, but P12 doesn't.
+fn has_numbers(label: Str, numbers: [Str]) -> Bool {
+  if numbers.is_empty() { return true }
+
+  var matched = 0
+  for number in numbers_in(label) {
+    if numbers.get(matched) == number { matched += 1 }
+  }
+
+  matched == numbers.size
+}
+
+// Returns each run of digits, less its leading zeros.
+fn numbers_in(text: Str) -> List<Str> {
+  unicode
+    .split_where(text, char => not char.is_digit())
+    .filter(digits => not digits.is_empty())
+    .map(digits => digits[digits.bytes.skip(0, "0")..])
 }
 
 // Returns the byte offset of each character in `label` that matches what's typed.
