@@ -82,6 +82,13 @@ test "it won't start on a work order that exists, or on the plan file itself" {
   expect main() == 1 and has_logged("already exists")
 }
 
+test "it won't start if the work order's folder is missing" {
+  run_as_written()
+  Env.arguments = ["room.json", "orders/order.txt"]
+  Stdin.after(1s, quit)
+  expect main() == 1 and has_logged("can't use the work order's file")
+}
+
 test "write and quit leaves the work order, and prints nothing more" {
   run_as_written()
   Stdin.after(1s, "{add_jumper}{quit}w")
