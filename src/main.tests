@@ -1,4 +1,5 @@
 // These tests run the real main on a fake terminal. Time is simulated, so waiting takes no time.
+import file_details
 import sockets { FakeSignals }
 import system { FakeDisk, FakeEnv, FakeLog, FakeStdin, FakeStdout }
 import unix { FakeTerminal }
@@ -87,6 +88,26 @@ test "it won't start if the work order's folder is missing" {
   Env.arguments = ["room.json", "orders/order.txt"]
   Stdin.after(1s, quit)
   expect main() == 1 and has_logged("can't use the work order's file")
+}
+
+fn can_make(path: Path) -> Bool {
+  io.save_new(path, "") catch _ { return false }
+  true
+}
+
+test "it starts just when the work order's file could be made, and starting changes no file" {
+  run_as_written()
+  Fs.files["orders/old.txt"] = copy "yesterday's".bytes
+  file_details.make_folder("locked", 0o555)
+  folder = each("", "orders/", "missing/", "locked/", "room.json/")
+  name = each("new.txt", "old.txt", "new/", "x".repeat(300))
+  Env.arguments = ["room.json", folder + name]
+  Stdin.after(1s, quit)
+
+  files_before = copy Fs.files
+  exit_code = main()
+  expect Fs.files == files_before
+  expect exit_code == if can_make("{Env.args()[1]}") { 0 } else { 1 }
 }
 
 test "write and quit leaves the work order, and prints nothing more" {
