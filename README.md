@@ -18,7 +18,7 @@ Type `r12 pp3 17` and Enter, and then `r23 p5` and Enter. It proposes a 7,000 mm
 | Tab | Moves to the plan, to scroll it, and back |
 | Ctrl-Q | Quits, and asks first if there are changes to write |
 
-The work order's file mustn't exist yet. If the session ends with changes that aren't written, the order is printed on the terminal instead.
+The work order's file mustn't exist yet, and its folder has to be one that you can write to. If the session ends with changes that aren't written, the order is printed on the terminal instead.
 
 ## The plan file
 ```json

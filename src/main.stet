@@ -12,8 +12,9 @@ import ./room { Room }
 import ./view
 import ./work_order
 
-// Nothing changes a file but the one function that won't replace someone else's.
-claim never uses files except [files.read, order_file.OrderFile.write]
+// Nothing changes a file but the one function that won't replace someone else's. A rehearsal is
+// proved to save nothing.
+claim never uses files except [files.read, order_file.OrderFile.write, order_file.rehearse_write]
 
 // Picks fiber jumpers for the room that PLAN describes, and writes their work order to ORDER.
 data Options {
@@ -35,14 +36,16 @@ fn load(path: Path) -> Room {
   }
 }
 
-// Writing would refuse to replace the file, and it's better to learn that before the work is done.
-fn check_is_new(order_path: Path) {
-  exists = io.exists(order_path) catch e {
-    fail Failure { message: "can't use the work order's file: {e}" }
-  }
+// If the work order can't be written, it's better to learn that before the work is done.
+fn check_can_write(order_path: Path) {
+  {
+    if io.exists(order_path) {
+      fail Failure { message: "the work order's file already exists, so choose another name" }
+    }
 
-  if exists {
-    fail Failure { message: "the work order's file already exists, so choose another name" }
+    order_file.rehearse_write(order_path)
+  } catch io.Error(e) {
+    fail Failure { message: "can't use the work order's file: {e}" }
   }
 }
 
@@ -63,7 +66,7 @@ fn run_on_screen(edit app: App) -> ui.Ending {
 
 fn run(options: Options) -> u8 {
   room = load(options.plan.path())
-  check_is_new(options.order.path())
+  check_can_write(options.order.path())
   var app = App.new(room, options.order.path())
   ending = run_on_screen(edit app)
 

@@ -4,6 +4,9 @@ import ./jumper { Jumper }
 import ./plan { Plan }
 import ./work_order
 
+// How long to wait for another session that's writing the same file.
+const time_to_wait = 5s
+
 pub type OrderFile {
   path: Path,
   // The jumpers that the file is known to list, or none after a write that failed.
@@ -14,6 +17,21 @@ pub type OrderFile {
 
 // The file holds something that this session didn't put there.
 pub data NotOurs {}
+
+data Rehearsed {}
+
+// Goes through a write as far as taking its turn, which needs a folder that can be written to.
+pub fn rehearse_write(path: Path) {
+  claim never uses files except [io.update]
+  claim io.update.calls.size <= 1
+
+  io.update(path, wait: time_to_wait, _ => {
+    // So nothing is saved.
+    claim fails
+
+    fail Rehearsed {}
+  }) catch Rehearsed(_) {}
+}
 
 pub fn OrderFile.new(path: Path) -> OrderFile {
   claim result.path == path and result.own_texts.is_empty()
@@ -39,7 +57,7 @@ pub fn OrderFile.write(edit self, plan: Plan) {
 
   text = work_order.text(plan)
   @written = none
-  io.update(@path, wait: 5s, found => {
+  io.update(@path, wait: time_to_wait, found => {
     claim succeeds == (found is none or any own in old @own_texts { found == own.bytes })
     claim if succeeds { result == text.bytes }
 
