@@ -49,6 +49,11 @@ test "a name has to be something that can be read and typed" {
     .contains("must be printable")
 }
 
+test "an invisible character can't give a lit port a twin that's offered" {
+  twin = each("P1\u{200b}", "\u{feff}P1", "P\u{ad}1", "P\u{2060}1", "P1\u{fe0f}")
+  expect refusal(`"P10"`, "\"{twin}\"").contains("must be printable")
+}
+
 test "a file that's cut short is refused" {
   expect parse(plan_text[..each(0..plan_text.size)]) fails Invalid { .. }
 }
