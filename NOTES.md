@@ -18,7 +18,7 @@
 - A label that's wider than the list wraps onto more rows, and is never cut short there.
 - If the typed text is the whole label of a port that isn't offered, the screen says why, and Enter refuses instead of choosing the next best match. Typing more, or moving the selection down, still chooses another port.
 - A refused pair, or an undo, leaves the first end chosen.
-- A plan file is refused if it has an unknown or repeated field, two labels that differ at most in case, a lit port that its panel doesn't have, or a name that is empty, unprintable or has a space at either end.
+- A plan file is refused if it has an unknown or repeated field, two labels that differ at most in case, a lit port that its panel doesn't have, or a name that is empty, is unprintable, has an invisible character such as a zero-width space or joiner, or has a space at either end.
 - The names of tray points, and those in `lit`, have to match exactly, including their case. A panel's tray point needn't be on any tray, and then it reaches only the panels at that same point.
 - A length in the plan file is at most 4,294,967,295 mm. The slack and a drop may be 0, but a tray or a stock length may not.
 - Each write replaces the session's earlier work order with the whole plan. It's refused if someone else has made or changed that file meanwhile.

@@ -5,7 +5,9 @@ import ./room { Port, PortId, Room }
 import ./stock { Length, Millimetres }
 import ./trays { Tray }
 
-type Name = Text where is_name(it), "must be printable, and not empty, with no space at either end"
+type Name = Text
+  where is_name(it),
+    "must be printable, and not empty, with no invisible character and no space at either end"
 
 data PlanFile is Json {
   slack_mm: Millimetres,
@@ -27,10 +29,13 @@ data PanelEntry is Json {
 
 pub data Invalid { reason: Text }
 
+// With an invisible character in it, a name could pass for that of a port that's lit.
 fn is_name(text: Str) -> Bool {
   not text.is_empty()
     and unicode.trim(text) == text
-    and text.chars.all(char => not char.is_unsafe_to_print())
+    and text.chars.all(
+      char => not char.is_unsafe_to_print() and not unicode.is_default_ignorable(char)
+    )
 }
 
 pub fn parse(text: Str) -> Room {
