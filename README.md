@@ -52,13 +52,13 @@ For any plan file that's accepted, and any choosing, accepting and undoing:
 These proofs rely on the claims of Stet's libraries, including its JSON reader and its graph search. They're about calls that return, so they don't rule out a panic or a hang. They stop short of the screen, the layout of the work order and the disk.
 
 ## What's checked at run time
-Each write first reads the work order's file, and is refused unless that's missing or holds an order that this session has written or tried to write. It's proved that no write skips this check. Sessions take turns, but if another program, such as an editor, saves in the instant between the check and the write, its change is lost.
+Each write first reads the work order's file, and is refused unless that's missing or holds an order that this session has written or tried to write. It's proved that no write skips this check. A missing file is made only if its name is still free. Sessions take turns, but if another program, such as an editor, saves over the session's order in the instant between the check and the next write, its change is lost.
 
 ## What's only tested
 - That a valid plan file is accepted, and that a malformed one is refused. Clashing labels and stray lit ports are tried on generated files.
 - Matching, ranking and highlighting labels by their fragments.
 - The screen and its keys: that the row drawn as selected is the port that Enter takes, and that the jumper shown is the one accepted and written. Generated sessions in generated rooms are compared with a plain model after every step, and then replayed with all their keys sent at once. Quitting is tried on fixed sessions.
 - Laying out the work order's heading and tables as text, which is read back in generated rooms.
-- Saving it: with a failing disk, a power cut and two sessions at once.
+- Saving it: with a failing disk, a power cut, two sessions at once, and another program that makes the file first.
 - Starting and stopping: opening the files that the command line names, the exit codes, and printing a plan that wasn't written.
 - The built program, on a terminal, in a room of 96,000 ports.

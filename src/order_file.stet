@@ -18,6 +18,7 @@ pub type OrderFile {
 // The file holds something that this session didn't put there.
 pub data NotOurs {}
 
+data NoFile {}
 data Rehearsed {}
 
 // Goes through a write as far as taking its turn, which needs a folder that can be written to.
@@ -47,10 +48,14 @@ pub fn OrderFile.is_current(self, plan: Plan) -> Bool {
 pub fn OrderFile.write(edit self, plan: Plan) {
   claim succeeds == @is_current(plan)
   claim if succeeds { @own_texts == [work_order.text(plan)] } else { @written is none }
-  claim succeeds == io.update returned _
+  claim succeeds == (io.update returned _ or io.save_new returned _)
   claim before io.update(path, _, _, _) { path == old @path }
+  claim before io.save_new(path, saved, _) {
+    path == old @path and saved == work_order.text(plan).bytes
+  }
+
   claim io.update.calls.size <= 1
-  claim never uses files except [io.update]
+  claim never uses files except [io.update, io.save_new]
 
   // Nothing counts as the session's own unless it has tried to write it.
   claim every own in @own_texts { own == work_order.text(plan) or (old @own_texts).has(own) }
@@ -58,13 +63,21 @@ pub fn OrderFile.write(edit self, plan: Plan) {
   text = work_order.text(plan)
   @written = none
   io.update(@path, wait: time_to_wait, found => {
-    claim succeeds == (found is none or any own in old @own_texts { found == own.bytes })
+    claim succeeds == any own in old @own_texts { found == own.bytes }
     claim if succeeds { result == text.bytes }
 
-    if found is some(bytes) and not @own_texts.any(own => own.bytes == bytes) { fail NotOurs {} }
+    bytes = found else fail NoFile {}
+    if not @own_texts.any(own => own.bytes == bytes) { fail NotOurs {} }
     @own_texts.push_unique(text)
     copy text.bytes
-  })
+  }) catch NoFile(_) {
+    // An update would replace a file that another program made after it had looked.
+    io.save_new(@path, text, wait: time_to_wait) catch e {
+      if e.reason is :exists { fail NotOurs {} }
+      @own_texts.push_unique(text)
+      fail e
+    }
+  }
 
   (@written, @own_texts) = (plan.jumpers.values, [text])
 }

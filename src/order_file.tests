@@ -56,6 +56,21 @@ test "whatever the disk does, the order is whole, and can be written again" {
   expect lists(plan_with([]))
 }
 
+test "whatever the disk does to the first write, the next one succeeds" {
+  var order = OrderFile.new("order.txt")
+  simulate(() => order.write(long_plan()) catch _ {})
+  order.write(short_plan())
+  expect lists(short_plan())
+}
+
+test "an order that has been removed is written again" {
+  var order = OrderFile.new("order.txt")
+  order.write(short_plan())
+  _ = Fs.files.swap_remove("order.txt")
+  order.write(long_plan())
+  expect lists(long_plan())
+}
+
 test "a power cut leaves the old order or the new one" {
   var order = OrderFile.new("order.txt")
   order.write(short_plan())
