@@ -47,7 +47,7 @@ For any plan file that's accepted, and any choosing, accepting and undoing:
 - **Choosing takes the port at the selected position,** unless there's none, the pair is refused, or the selection is on the top row and the typed text is the whole label of a port that isn't offered.
 - **Accepting adds the proposed jumper** to the end of the plan. Undo removes the last one and no other, and frees its ports. Nothing else changes the plan.
 - **The work order's rows are the plan's jumpers,** one each and in order, with their own labels, lengths and routes. Its stock list has each length that's used once, with the number of jumpers of that length.
-- **A write saves the current plan's order,** and the session counts it as written just when the save has succeeded. Nothing else in the program changes a file.
+- **A write saves the current plan's order,** and the session counts it as written just when the save has succeeded. From then on, a plan with any other jumpers counts as unwritten. Nothing else in the program changes a file.
 
 These proofs rely on the claims of Stet's libraries, including its JSON reader and its graph search. They're about calls that return, so they don't rule out a panic or a hang. They stop short of the screen, the layout of the work order and the disk.
 

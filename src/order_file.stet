@@ -47,6 +47,12 @@ pub fn OrderFile.is_current(self, plan: Plan) -> Bool {
 
 pub fn OrderFile.write(edit self, plan: Plan) {
   claim succeeds == @is_current(plan)
+
+  // A plan with any other jumpers counts as unwritten, so quitting can't drop it without asking.
+  claim every other: Plan {
+    if @is_current(other) { other.jumpers.values == plan.jumpers.values }
+  }
+
   claim if succeeds { @own_texts == [work_order.text(plan)] } else { @written is none }
   claim succeeds == (io.update returned _ or io.save_new returned _)
   claim before io.update(path, _, _, _) { path == old @path }
