@@ -27,6 +27,21 @@ pub fn sample_room() -> Room {
   plan_file.parse(plan_text) catch e { panic("{e.reason}") }
 }
 
+// Returns a room with these panels, each given as its name, its ports and those that are lit.
+pub fn room_of(panels: [(Str, Str, Str)]) -> Room {
+  entries = panels.map(((name, ports, lit)) => {
+    place = `"tray_point": "A", "drop_mm": 0`
+    "\{\"name\": \"{name}\", {place}, \"ports\": {json_list(ports)}, \"lit\": {json_list(lit)}}"
+  })
+
+  lengths = `"slack_mm": 0, "stock_mm": [1000], "trays": []`
+  plan_file.parse("\{{lengths}, \"panels\": [{entries.join(", ")}]}") catch e {
+    panic("{e.reason}")
+  }
+}
+
+fn json_list(words: Str) -> Text { "[{words.words().map(word => "\"{word}\"").join(", ")}]" }
+
 pub fn port_id(room: Room, label: Str) -> PortId { room.find(label) else panic("no such port") }
 
 // Returns a plan for the sample room, with a jumper between each pair of labels.

@@ -2,7 +2,8 @@
 import system { FakeDisk }
 import extra/tui { Frame }
 import ./plan_file
-import ./sample { plan_text, sample_room }
+import ./room { Room }
+import ./sample { plan_text, room_of, sample_room }
 
 const down = "\x1b[B"
 const escape = "\x1b"
@@ -210,4 +211,84 @@ test "Enter on a free port's whole label takes that port, and not a similar one"
   room = plan_file.parse(plan_text.replace("R3-PP1", similar).replace("R4-PP1", wanted))
   desk.app = App.new(room, "order.txt")
   expect desk.press("{wanted}-P1\r").text().contains("Second end, from {wanted}-P1")
+}
+
+const example_plan: [u8] = embed "../examples/room.json"
+
+fn example_room() -> Room { plan_file.parse(example_plan.utf8_lossy()) }
+
+fn Desk.in_room(take room: Room, size: (Int, Int) = (80, 24)) -> Desk {
+  Desk { app: App.new(room, "order.txt"), session: ui.Session.new(size) }
+}
+
+fn Desk.listed(self) -> List<Text> { @app.picker.offered.map(port => copy @app.label(port)) }
+
+// Types the text and then Enter, which has to take no port, for a reason that's shown beforehand.
+fn Desk.expect_refused(edit self, typed: Str, reason: Str) {
+  first = @app.picker.first
+  expect @press(typed).text().lines().has(reason)
+  expect @press("\r").text().lines().has("Refused: {reason}")
+  expect @app.picker.first == first and @app.picker.proposal is none
+}
+
+// Types the keys and then Enter, which has to choose this first end with no warning.
+fn Desk.expect_chosen(edit self, keys: Str, label: Str) {
+  expect not @press(keys).text().contains(" is ")
+  expect @press("\r").text().contains("Second end, from {label} ")
+}
+
+test "Enter on a lit port's fragments doesn't choose a similar port" {
+  var desk = Desk.in_room(example_room())
+  typed = each("r12 pp3 p7", "r12 pp3 7", "12 3 7", "r12pp3p7", "P7 r12 pp3")
+  desk.expect_refused(typed, "R12-PP3-P7 is already lit.")
+  expect desk.listed() == ["R12-PP3-P17"]
+}
+
+test "fragments can point at a lit port without naming its panel" {
+  var desk = Desk.in_room(example_room())
+  (typed, lit) = each(("r21 p5", "R21-PP2-P5"), ("r23 p11", "R23-PP1-P11"), ("mdf 3", "MDF-PP1-P3"))
+  desk.expect_refused(typed, "{lit} is already lit.")
+}
+
+test "fragments are refused while their port is the first end or in the plan" {
+  var desk = Desk.in_room(example_room())
+  desk.expect_chosen("r13 pp1 p2", "R13-PP1-P2")
+  desk.expect_refused("r13 pp1 p2", "R13-PP1-P2 is the first end.")
+  _ = desk.press(escape)
+  expect desk.press("r23 p5\r\r").text().contains("Added R13-PP1-P2 to R23-PP1-P5, 5,000 mm.")
+  desk.expect_refused("r13 pp1 p2", "R13-PP1-P2 is already in the plan.")
+  desk.expect_chosen(undo, "R13-PP1-P2")
+}
+
+test "a lower row can be chosen when fragments point at a lit port" {
+  var desk = Desk.in_room(example_room())
+  expect desk.press("r12 pp3 p1").text().contains("R12-PP3-P1 is already lit.")
+  expect desk.listed()[..2] == ["R12-PP3-P10", "R12-PP3-P11"]
+  expect desk.press("{down}\r").text().contains("from R12-PP3-P11")
+}
+
+test "text that points at a free port takes the top row, even if it points at lit ones too" {
+  var desk = Desk.in_room(example_room())
+  (typed, free) =
+    each(("r23 p5", "R23-PP1-P5"), ("r12 pp3", "R12-PP3-P2"), ("r12 p1", "R12-PP1-P5"))
+  desk.expect_chosen(typed, free)
+}
+
+fn odd_ports() -> Room { room_of([("R1-PP2", "P3 P3A P04 P40", "P3 P04")]) }
+
+test "a lit port isn't mistaken for one with a suffix, or missed for its leading zero" {
+  var desk = Desk.in_room(odd_ports())
+  (typed, lit) = each(("r1 pp2 p3", "R1-PP2-P3"), ("1 2 4", "R1-PP2-P04"))
+  desk.expect_refused(typed, "{lit} is already lit.")
+}
+
+test "a port with a suffix can be chosen beside a lit one without it" {
+  var desk = Desk.in_room(odd_ports())
+  desk.expect_chosen("r1 pp2 p3a", "R1-PP2-P3A")
+}
+
+test "text that points only at lit ports names the first of them" {
+  var desk = Desk.in_room(room_of([("R1-PP2", "P1 P2", "P1 P2"), ("R1-PP12", "P1", "")]))
+  desk.expect_refused("r1 pp2", "R1-PP2-P1 is already lit.")
+  expect desk.listed() == ["R1-PP12-P1"]
 }
