@@ -62,15 +62,47 @@ fn Model.some_step(self, edit rng: random.Rng, is_searching: Bool) -> Step {
   }
 }
 
-fn folded(text: Str) -> Text { text.replace("É", "e").lower_ascii() }
-
-fn has_in_order(label: Str, fragment: Str) -> Bool {
-  var matched = 0
-  for letter in label.bytes {
-    if fragment.get(matched) == letter { matched += 1 }
+// Types something that's meant for one of the ports, and then mostly presses Enter.
+fn Model.some_aimed_step(self, edit rng: random.Rng) -> Step {
+  if @proposal is not none { return :enter }
+  if @typed.is_empty() {
+    return :type_text(some_spelling(edit rng, @room.ports[rng.below(@room.ports.size)].label))
   }
 
-  matched == fragment.size
+  match rng.below(10) {
+    0..=3 => :escape
+    4 => :undo
+    5 => :move("\x1b[B")
+    else => :enter
+  }
+}
+
+fn some_spelling(edit rng: random.Rng, label: Str) -> Text {
+  var words =
+    label.split('-').map(part => if rng.below(2) == 0 { part.lower_ascii() } else { copy part })
+  if rng.below(3) == 0 { rng.shuffle(edit words) }
+  if rng.below(4) == 0 { _ = words.remove(rng.below(words.size)) }
+  for edit word in words {
+    if rng.below(5) == 0 { word = numbers_in(word).map(number => "{number}").join(" ") }
+  }
+
+  words.join([" ", " ", "  ", "-", ""][rng.below(5)])
+}
+
+fn numbers_in(text: Str) -> List<Int> {
+  digits = text.bytes.map(byte => if byte.is_digit() { byte } else { ' ' })
+  digits.words().map(number => number.to_int() else panic("the number is too long"))
+}
+
+fn folded(text: Str) -> Text { text.replace("É", "e").lower_ascii() }
+
+fn has_in_order<T: Equal + Copy>(items: [T], wanted: [T]) -> Bool {
+  var matched = 0
+  for item in items {
+    if wanted.get(matched) == item { matched += 1 }
+  }
+
+  matched == wanted.size
 }
 
 fn Model.can_choose(self, label: Str) -> Bool {
@@ -81,14 +113,36 @@ fn Model.can_choose(self, label: Str) -> Bool {
 
 fn Model.offered(self) -> List<Text> {
   @room.ports.map(port => copy port.label).filter(label => {
-    @can_choose(label) and folded(@typed).words().all(word => has_in_order(folded(label), word))
+    @can_choose(label)
+      and folded(@typed).words().all(word => has_in_order(folded(label).bytes, word.bytes))
   })
 }
 
-fn Model.names_withheld_port(self) -> Bool {
-  @room.ports.any(port => {
-    port.label.lower_ascii() == @typed.trim().lower_ascii() and not @can_choose(port.label)
+// The labels that pass the first of README.md's three tests that any label passes.
+fn Model.pointed_at(self) -> List<Text> {
+  labels = @room.ports.map(port => copy port.label)
+  typed = @typed.lower_ascii()
+  whole = labels.filter(label => label.lower_ascii() == typed.trim())
+  by_parts = labels.filter(label => {
+    label.lower_ascii().split('-').list().sorted() == typed.words().list().sorted()
   })
+
+  by_numbers = labels.filter(label => {
+    not numbers_in(typed).is_empty()
+      and has_in_order(folded(label).bytes, folded(typed).replace(" ", "").bytes)
+      and has_in_order(numbers_in(label), numbers_in(typed))
+  })
+
+  [whole, by_parts, by_numbers].first_where(passed => not passed.is_empty()) else []
+}
+
+fn Model.warning(self) -> Text? {
+  pointed_at = @pointed_at()
+  if pointed_at.any(label => @can_choose(label)) { return none }
+
+  label = try pointed_at.first()
+  if @room.port(label).is_lit { return "{label} is already lit." }
+  if label == @first { "{label} is the first end." } else { "{label} is already in the plan." }
 }
 
 // `selected` is the label that was drawn as selected when the key was pressed, or else is empty.
@@ -107,7 +161,7 @@ fn Model.take_step(edit self, step: Step, is_searching: Bool, selected: Str, is_
     :type_text(text) => if is_searching { @typed.add(text) }
     :backspace => if is_searching { _ = @typed.pop() }
     :move(_) => {}
-    :enter => if not selected.is_empty() and not (is_on_top and @names_withheld_port()) {
+    :enter => if not selected.is_empty() and not (is_on_top and @warning() is not none) {
       @choose(selected)
     }
     :escape => if @typed.is_empty() { @first = none } else { @typed = "" }
@@ -165,6 +219,15 @@ fn Model.expect_ports(self, frame: Frame, is_searching: Bool) {
   }
 }
 
+// The top row is a port that the text points at, or else the screen says why it can't be.
+fn Model.expect_pointing(self, frame: Frame) {
+  wanted = @pointed_at().filter(label => @can_choose(label))
+  expect wanted.is_empty() or wanted.has(pane(frame, 0)[2])
+  expect notice(frame) == (@warning() else "")
+}
+
+fn notice(frame: Frame) -> Text { frame.text().lines()[screen_size.1 - 2] }
+
 fn Model.expect_plan(self, frame: Frame) {
   expect frame.text().contains("Plan: {@jumpers.size} jumper")
   expect frame.text().contains(", not written") == (@jumpers != (@written else []))
@@ -199,13 +262,24 @@ fn Desk.draw(edit self) -> Frame {
 fn Desk.is_searching(self) -> Bool { @session.focused_name() != "plan" }
 
 // Checks the screen and the file after every step, and returns the steps.
-fn play(edit model: Model, seed: u64) -> List<Step> {
+fn play(edit model: Model, seed: u64, is_aimed: Bool = false) -> List<Step> {
   var desk = Desk.new(model.room), rng = random.new(seed), steps = List<Step>()
   var frame = desk.draw()
   for _ in 0..60 {
-    step = model.some_step(edit rng, desk.is_searching())
+    step = if is_aimed {
+      model.some_aimed_step(edit rng)
+    } else {
+      model.some_step(edit rng, desk.is_searching())
+    }
+
     selected = ui.highlighted_text(frame).trim()
     offered_before = model.offered()
+    refusal = if step is :enter and desk.is_searching() and desk.app.selected == 0 {
+      model.warning()
+    } else {
+      none
+    }
+
     model.take_step(step, desk.is_searching(), selected, is_on_top: desk.app.selected == 0)
     desk.session.send_keys(step.keys())
     frame = desk.draw()
@@ -217,6 +291,8 @@ fn play(edit model: Model, seed: u64) -> List<Step> {
     } else {
       model.expect_ports(frame, desk.is_searching())
       model.expect_plan(frame)
+      if step is :type_text(_) and desk.is_searching() { model.expect_pointing(frame) }
+      if refusal is some(reason) { expect notice(frame) == "Refused: {reason}" }
     }
 
     // When the list changes, the selection mustn't stay at a position that's now another port's.
@@ -250,4 +326,11 @@ test "Enter takes the row that's selected, and the jumper that's shown is accept
   }
 
   model.expect_file()
+}
+
+test "the top row is a port that the text points at, or else Enter is refused" (seed: u64) {
+  run_as_written()
+  set_time_limit(120s)
+  var model = Model { room: ModelRoom.new(seed) }
+  _ = play(edit model, seed, is_aimed: true)
 }
