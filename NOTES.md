@@ -10,11 +10,13 @@ None.
 4. No port is in two jumpers of my plan.
 5. Undo takes back my last jumper and no other, and its ports are free again.
 6. The work order has exactly the jumpers that I accepted, and writing it never destroys a file that this session didn't write.
+7. If what I type points only at ports that I can't have, I'm told why, and Enter on the top row takes no port. README.md says which ports text points at.
+8. If it points at a port that I can have, the top row is a port that it points at.
 
 ## Other rules
-- A label that's typed in full is listed first. Next come those that have the typed fragments in order, led by those that have each typed number whole, so `pp1 2` finds PP1-P2 or PP01-P02 before PP12. With nothing typed, ports are in the plan file's order.
+- The ports that the text points at are listed first. Next come those that have the typed fragments in order, led by those that have each typed number whole, so `pp1 2` finds PP1-P2 or PP01-P02 before PP12. With nothing typed, ports are in the plan file's order.
 - A label that's wider than the list wraps onto more rows, and is never cut short there. The list's title may cut the first end's label short, but the proposal shows it whole.
-- If the typed text is the whole label of a port that isn't offered, the screen says why, and Enter refuses instead of choosing the next best match. Another port can still be chosen, by changing the text or from a lower row.
+- A whole label, or all of its parts, is compared as two labels are: accents count, and ß is the same as SS. A free port that's spelled out that way is listed even if matching letter by letter would miss it.
 - Labels that only look alike are different ports, as with a Latin P and a Cyrillic one, or a space and a no-break space.
 - The tray path is both drops and the shortest route, even between two ports of one panel.
 - Stock doesn't run out.

@@ -22,6 +22,17 @@ While a proposal or the question about quitting is open, only the keys that it l
 
 The work order's file mustn't exist yet, and its folder has to be one that you can write to. If the session ends with changes that aren't written, the order is printed on the terminal instead. If the terminal itself closes, as when a remote connection drops, those changes are lost.
 
+## Typing a port that's taken
+Typed text *points at* certain ports, whether they can be offered or not. Of these three tests, which ignore case, the first that any port of the room passes decides which:
+
+1. The text is the port's whole label, as in `r12-pp3-p7`.
+2. Its fragments are exactly the parts between the label's dashes, in any order, as in `p7 r12 pp3`.
+3. It has at least one number, and the label has its fragments in order with each typed number whole, as in `12 3 7`. P07 has the number 7, but P17 doesn't.
+
+If any port that it points at can be offered, one of those is on the top row. If none can, the screen says why, naming the first in the plan file's order, and Enter on the top row refuses. You can still take a port from a lower row.
+
+The console doesn't guess further. Loose text that also points at a free port takes the top row: in the example, `r12 p1` gives R12-PP1-P5 with no warning, though R12-PP1-P1 is lit. Text that points at no port takes the top row too, so `7 pp3 r12` gives R12-PP3-P17. To be sure of a port, type all of its label's parts.
+
 ## The plan file
 ```json
 {
@@ -42,11 +53,11 @@ The tray path is both drops and the shortest route along the trays. A jumper has
 For any plan file that's accepted, and any choosing, accepting and undoing:
 - **The room is the plan file's.** It has the file's trays, stock, slack and ports, and no others. Each port has its own panel's drop and tray point, and is lit just when that panel says so. No two ports share a label, and the session never changes the room.
 - **No port is offered that is lit, in the plan or the first end.** Every other port that the search finds is offered.
-- **A port whose whole label is typed is at the top of the list,** if it can be offered.
+- **If the text points at a port that can be offered, the top row is one that it points at.** If it points only at ports that can't be, the first of them in the plan file is the one picked out for the warning. A whole label points at just its own port. Which ports other text points at is only tested.
 - **A jumper's route is real, and none is shorter.** It follows the file's trays from one end's tray point to the other's, and its length is their sum.
 - **Every proposed or planned jumper is the shortest in stock that covers** that route, both drops and the slack at both ends. A pair is refused just when no stock length would reach along any route.
 - **Every jumper joins two different ports** of the room, neither of them lit, and no port is in two jumpers.
-- **Choosing takes the port at the selected position,** unless there's none, the pair is refused, or the selection is on the top row and the typed text is the whole label of a port that isn't offered.
+- **Choosing takes the port at the selected position,** unless there's none, the pair is refused, or the selection is on the top row and the typed text points only at ports that aren't offered.
 - **Accepting adds the proposed jumper** to the end of the plan. Undo removes the last one and no other, and frees its ports. Nothing else changes the plan.
 - **The work order's rows are the plan's jumpers,** one each and in order, with their own labels, lengths and routes. Its stock list has each length that's used once, with the number of jumpers of that length.
 - **A write saves the current plan's order,** and the session counts it as written just when the save has succeeded. From then on, a plan with any other jumpers counts as unwritten. Nothing else in the program changes a file.
@@ -59,6 +70,7 @@ Each write first reads the work order's file, and is refused unless that's missi
 ## What's only tested
 - That a valid plan file is accepted, and that a malformed one is refused. Clashing labels and stray lit ports are tried on generated files.
 - Matching, ranking and highlighting labels by their fragments.
+- Which ports fragments point at, and the words of the warning. Generated sessions aim at ports in many spellings, and are compared with a plain model.
 - The screen and its keys: that the row drawn as selected is the port that Enter takes, and that the jumper shown is the one accepted and written. Generated sessions in generated rooms are compared with a plain model after every step, and then replayed with all their keys sent at once. Quitting is tried on fixed sessions.
 - Laying out the work order's heading and tables as text, which is read back in generated rooms.
 - Saving it: with a failing disk, a power cut, two sessions at once, and another program that makes the file first.

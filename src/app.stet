@@ -42,15 +42,14 @@ pub fn App.search(edit self, typed: Str) {
   @start_list()
 }
 
-// If what's typed is the whole label of a port that isn't offered, says why it isn't.
+// If what's typed points only at ports that aren't offered, says why the first of them isn't.
 pub fn App.why_withheld(self) -> Text? {
+  spec pointed_at = @picker.plan.room.search(@picker.typed).pointed_at
   claim (result is not none)
-    == (@picker.plan.room.find(@picker.typed) is some(port)
-      and (port == @picker.first or not @picker.plan.is_free(port)))
+    == (not pointed_at.is_empty()
+      and every port in pointed_at { port == @picker.first or not @picker.plan.is_free(port) })
 
-  port = try @picker.plan.room.find(@picker.typed)
-  if @picker.plan.is_free(port) and port != @picker.first { return none }
-
+  port = try @picker.withheld
   reason = if @picker.plan.room.ports.at(port).is_lit {
     "already lit"
   } else if port == @picker.first {
@@ -79,7 +78,7 @@ pub fn App.choose_selected(edit self) {
       or (old @picker.first is some(first) and not can_join(@picker.plan.room, first, port))
   }
 
-  // Someone who types R1-PP1-P1 and Enter doesn't want the next best match, R1-PP1-P10.
+  // Someone who types "r1 pp1 p1" and Enter doesn't want the next best match, R1-PP1-P10.
   if @selected == 0 and @why_withheld() is some(reason) {
     @notice = :problem("Refused: {reason}")
     return

@@ -15,7 +15,11 @@ pub data ModelRoom {
 pub data ModelJumper { first: Text, second: Text, path_mm: Int, length_mm: Int }
 
 const point_count = 5
-const panel_names: List<Text> = ["R1-PP1", "R1-PP11", "R11-PP1", "R2-PP1", "Étage 2", "PP1-R1", "R1-P1"]
+
+const panel_names: List<Text> = [
+  "R1-PP1", "R1-PP11", "R11-PP1", "R2-PP1", "Étage 2", "PP1-R1", "R1-P1",
+]
+
 const port_names: List<Text> = ["P1", "P2", "P10", "P11", "P12", "P21", "P02", "P1A"]
 
 // Lengths are multiples of 250 mm, or one more, so that many jumpers only just reach or fall short.

@@ -11,6 +11,8 @@ pub type Picker {
   pub readonly typed: Text = "",
   // The ports that can be chosen now, with the best match first.
   pub readonly offered: List<PortId>,
+  // If the typed text points only at ports that can't be offered, the first in the plan file.
+  pub readonly withheld: PortId? = none,
 }
   // No port is offered that's lit, in the plan or the first end.
   claim every port in @offered { @plan.is_free(port) and port != @first }
@@ -20,8 +22,14 @@ pub type Picker {
     @offered.first() == named
   }
 
+  // If the text points at a port that can be offered, the top of the list is one that it points at.
+  claim tops_list(@plan, @first, @typed, @offered)
+
+  // If it points only at ports that can't be, the first of them is withheld.
+  claim names_withheld(@plan, @first, @typed, @withheld)
+
   // The list is never out of date.
-  claim @offered == offers(@plan, @first, @typed)
+  claim (@offered, @withheld) == offers(@plan, @first, @typed)
 
   claim if @first is some(port) { @plan.is_free(port) }
   claim if @proposal is some(proposed) { proposed.first == @first and @plan.can_accept(proposed) }
@@ -29,19 +37,52 @@ pub type Picker {
   // The session stays in the room that it began in.
   claim every method { identical(@plan.room, old @plan.room) }
 
-fn offers(plan: Plan, first: PortId?, typed: Str) -> List<PortId> {
-  claim every port in result { plan.is_free(port) and port != first }
+spec fn tops_list(plan: Plan, first: PortId?, typed: Str, offered: [PortId]) -> Bool {
+  pointed_at = plan.room.search(typed).pointed_at
+  (every port in pointed_at { not plan.is_free(port) or port == first })
+    or (offered.first() is some(top) and pointed_at.has(top))
+}
+
+spec fn names_withheld(plan: Plan, first: PortId?, typed: Str, withheld: PortId?) -> Bool {
+  pointed_at = plan.room.search(typed).pointed_at
+  match withheld {
+    none => pointed_at.is_empty() or any port in pointed_at { plan.is_free(port) and port != first }
+    some(named) => pointed_at.has(named) and every port in pointed_at {
+      (not plan.is_free(port) or port == first)
+        and plan.room.position(named) <= plan.room.position(port)
+    }
+  }
+}
+
+// Returns what a Picker keeps as `offered` and `withheld`.
+fn offers(plan: Plan, first: PortId?, typed: Str) -> (List<PortId>, PortId?) {
+  claim every port in result.0 { plan.is_free(port) and port != first }
 
   // Nothing else that the search finds is held back.
-  claim every port in plan.room.search(typed) {
-    result.has(port) or not plan.is_free(port) or port == first
+  spec found = plan.room.search(typed)
+  claim every port in found.pointed_at + found.similar {
+    result.0.has(port) or not plan.is_free(port) or port == first
   }
 
   claim if plan.room.find(typed) is some(named) and plan.is_free(named) and named != first {
-    result.first() == named
+    result.0.first() == named
   }
 
-  plan.room.search(typed).filter(port => plan.is_free(port) and port != first)
+  claim tops_list(plan, first, typed, result.0) and names_withheld(plan, first, typed, result.1)
+
+  matches = plan.room.search(typed)
+  meant = available(plan, first, matches.pointed_at)
+  withheld = if meant.is_empty() {
+    matches.pointed_at.min_by(port => plan.room.position(port))
+  } else {
+    none
+  }
+
+  (meant + available(plan, first, matches.similar), withheld)
+}
+
+fn available(plan: Plan, first: PortId?, ports: [PortId]) -> List<PortId> {
+  ports.filter(port => plan.is_free(port) and port != first)
 }
 
 pub fn Picker.new(take room: Room) -> Picker {
@@ -49,14 +90,15 @@ pub fn Picker.new(take room: Room) -> Picker {
   claim result.first is none and result.proposal is none and result.typed.is_empty()
 
   plan = Plan.new(room)
-  Picker { offered: offers(plan, none, ""), plan }
+  (offered, withheld) = offers(plan, none, "")
+  Picker { plan, offered, withheld }
 }
 
 pub fn Picker.search(edit self, typed: Str) {
   claim identical(@plan, old @plan)
 
   @typed = typed
-  @offered = offers(@plan, @first, typed)
+  (@offered, @withheld) = offers(@plan, @first, typed)
 }
 
 // Chooses the port at this position in `offered`, as the first end or else as the second.
@@ -82,7 +124,8 @@ pub fn Picker.choose(edit self, position: Size) {
   if @first is some(first) {
     @proposal = jumper.between(@plan.room, first, port)
   } else {
-    (@first, @typed, @offered) = (port, "", offers(@plan, port, ""))
+    (@first, @typed) = (port, "")
+    (@offered, @withheld) = offers(@plan, port, "")
   }
 }
 
@@ -93,7 +136,8 @@ pub fn Picker.accept(edit self) {
     and @plan.jumpers.values == old @plan.jumpers.values + [accepted]
 
   @plan.accept(@proposal else panic("there's a proposal"))
-  (@first, @proposal, @typed, @offered) = (none, none, "", offers(@plan, none, ""))
+  (@first, @proposal, @typed) = (none, none, "")
+  (@offered, @withheld) = offers(@plan, none, "")
 }
 
 // Drops the latest of these that there is: the proposal, the typed text or the first end.
@@ -105,7 +149,8 @@ pub fn Picker.go_back(edit self) {
   } else if not @typed.is_empty() {
     @search("")
   } else {
-    (@first, @offered) = (none, offers(@plan, none, @typed))
+    @first = none
+    (@offered, @withheld) = offers(@plan, none, @typed)
   }
 }
 
@@ -117,6 +162,6 @@ pub fn Picker.undo(edit self) -> Jumper? {
   }
 
   undone = @plan.undo()
-  @offered = offers(@plan, @first, @typed)
+  (@offered, @withheld) = offers(@plan, @first, @typed)
   undone
 }

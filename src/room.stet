@@ -53,36 +53,74 @@ pub fn Room.find(self, label: Str) -> PortId? {
 
 pub fn Room.label(self, port: PortId) -> Str { @ports.at(port).label }
 
-// Returns every port whose label matches what's typed, lit or not, with the best match first.
-pub fn Room.search(self, typed: Str) -> List<PortId> {
-  claim if @find(typed) is some(named) { result.first() == named }
+// The port's place in the plan file.
+pub fn Room.position(self, port: PortId) -> Size { @ports.by_id.position_of(port) }
 
-  // Matching ignores spaces and accents, so it may rank a similar label above the very one typed.
-  matches = @fuzzy_matches(typed)
-  named = @find(typed) else return matches
-  [named] + matches.filter(port => port != named)
+// What a search finds, lit or not. Each list has the best match first.
+pub data Matches {
+  // The ports that the text is taken to mean, by the rule in README.md.
+  pointed_at: List<PortId>,
+  // The other ports whose labels match it.
+  similar: List<PortId>,
 }
 
+pub fn Room.search(self, typed: Str) -> Matches {
+  claim if @find(typed) is some(named) { result.pointed_at == [named] }
+  claim every port in result.pointed_at { @ports.has(port) }
+
+  (ranked, with_numbers) = @fuzzy_matches(typed)
+  pointed_at: List<PortId> = if @find(typed) is some(named) {
+    [named]
+  } else {
+    // "a 2 1" has the parts of both A-1-2 and A-2-1, and the ranking knows which is likelier.
+    with_parts = @with_parts(typed).sorted_by(port => ranked.position(port) else ranked.size)
+    if with_parts.is_empty() { with_numbers } else { with_parts }
+  }
+
+  meant = Set.of(pointed_at)
+  Matches { pointed_at, similar: ranked.into_list().filter(port => not meant.has(port)) }
+}
+
+// Returns the ports whose labels' parts are exactly the typed fragments, in any order and case.
+fn Room.with_parts(self, typed: Str) -> List<PortId> {
+  key = unicode.name_key(typed)
+  fragments = key.words().list().sorted()
+  size = fragments.join("-").size
+  @ports.by_id.ids().filter(port => {
+    label = @ports.name_of(port)
+
+    // The first two tests are for speed: they rule out most labels without making a list.
+    label.size == size
+      and label.split('-').all(part => fragments.has(part))
+      and label.split('-').list().sorted() == fragments
+  })
+}
+
+// Returns every match, with the best first, and then just those that have the fragments in order
+// and each typed number whole. If no number is typed, there are none of those.
+//
 // Fragments may match in any order, and may share letters, so "r12 pp3 12" matches every port of
 // R12-PP3. The labels that have the fragments one after another are the ones that were meant.
-fn Room.fuzzy_matches(self, typed: Str) -> List<PortId> {
-  in_order = ordered_query(typed).best_match_indexes(@labels, @labels.size)
+fn Room.fuzzy_matches(self, typed: Str) -> (Set<PortId>, List<PortId>) {
+  in_order = @best_matches(ordered_query(typed))
 
   // That query runs the fragments together, so by itself it would take "pp1 2" for PP12.
   numbers = numbers_in(typed)
-  var positions = Set.of(in_order.filter(at => has_numbers(@labels[at], numbers)))
-  positions.extend(in_order)
-  if typed.contains(" ") {
-    positions.extend(query(typed).best_match_indexes(@labels, @labels.size))
-  }
+  with_numbers =
+    in_order.filter(port => not numbers.is_empty() and has_numbers(@label(port), numbers))
+  var ranked = Set.of(with_numbers)
+  ranked.extend(in_order)
+  if typed.contains(" ") { ranked.extend(@best_matches(query(typed))) }
 
-  positions.map(at => @ports.by_id.id_at(at))
+  (ranked, with_numbers)
+}
+
+fn Room.best_matches(self, wanted: fuzzy.Query) -> List<PortId> {
+  wanted.best_match_indexes(@labels, @labels.size).map(at => @ports.by_id.id_at(at))
 }
 
 // Whether these are among the label's numbers, in order. P02 has the number 2, but P12 doesn't.
 fn has_numbers(label: Str, numbers: [Str]) -> Bool {
-  if numbers.is_empty() { return true }
-
   var matched = 0
   for number in numbers_in(label) {
     if numbers.get(matched) == number { matched += 1 }

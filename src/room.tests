@@ -2,7 +2,12 @@ import random
 import ./sample { sample_room }
 
 fn found(room: Room, typed: Str) -> List<Text> {
-  room.search(typed).map(port => copy room.label(port))
+  matches = room.search(typed)
+  (matches.pointed_at + matches.similar).map(port => copy room.label(port))
+}
+
+fn pointed_at(room: Room, typed: Str) -> List<Text> {
+  room.search(typed).pointed_at.map(port => copy room.label(port))
 }
 
 fn room_with(labels: [Text]) -> Room {
@@ -16,7 +21,7 @@ fn room_with(labels: [Text]) -> Room {
 
 test "with nothing typed, every port is found in the plan file's order" {
   room = sample_room()
-  expect room.search("") == room.ports.by_id.ids()
+  expect room.search("") == Matches { pointed_at: [], similar: room.ports.by_id.ids() }
 }
 
 test "fragments match in any case and any order" {
@@ -48,6 +53,26 @@ test "a space keeps two numbers apart" {
   room = room_with(["R1-PP1-P2", "R1-PP1-P11", "R1-PP11-P1", "R1-PP12-P1"])
   expect found(room, "r1 pp1 2")[0] == "R1-PP1-P2"
   expect found(room, "r1 pp11 1")[0] == "R1-PP11-P1"
+}
+
+test "fragments point at the labels with just those parts, and first at one in the typed order" {
+  room = room_with(["A-1-2", "A-2-1", "A-2-2", "A-2-1-1", "A-2-01"])
+  expect pointed_at(room, "a 2 1") == ["A-2-1", "A-1-2"]
+  expect pointed_at(room, " 1  A 1 2") == ["A-2-1-1"]
+  expect pointed_at(room, "a-2-1") == ["A-2-1"]
+}
+
+test "a label's parts are compared as a whole label is: in any case, but with their accents" {
+  room = room_with(["SUD-P1", "SÜD-P1", "Straße-P1"])
+  expect pointed_at(room, each("süd p1", "P1 SU\u{308}D")) == ["SÜD-P1"]
+  expect pointed_at(room, "sud p1") == ["SUD-P1"]
+  expect pointed_at(room, each("STRASSE-P1", "STRASSE P1")) == ["Straße-P1"]
+}
+
+test "text with no number points only at a label that it spells out" {
+  room = room_with(["MDF-A", "MDF-AB"])
+  expect pointed_at(room, "a mdf") == ["MDF-A"]
+  expect pointed_at(room, each("", " ", "mdf", "mdfa")).is_empty()
 }
 
 // One of these numbers often begins another, or is two others run together.

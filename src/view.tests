@@ -292,3 +292,8 @@ test "text that points only at lit ports names the first of them" {
   desk.expect_refused("r1 pp2", "R1-PP2-P1 is already lit.")
   expect desk.listed() == ["R1-PP12-P1"]
 }
+
+test "text that points at no port takes the top row" {
+  var desk = Desk.in_room(example_room())
+  desk.expect_chosen("7 pp3 r12", "R12-PP3-P17")
+}

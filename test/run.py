@@ -56,7 +56,8 @@ def press(keys, expected):
 
 try:
     press(b"", b"72,000 free ports")
-    press(b"r200-pp10-p47\r", b"71,999 free ports")
+    press(b"r20 pp1 p4\r", b"Refused: R20-PP1-P4 is already lit.")
+    press(b"\x15r200-pp10-p47\r", b"71,999 free ports")
     press(b"r1-pp1-p1\r", b"needs 121,100 mm")
     press(b"\x15r190-pp3-p17\r", b"Add this jumper?")
     press(b"\r", b"Added R200-PP10-P47 to R190-PP3-P17, 10,000 mm.")
