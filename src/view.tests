@@ -297,3 +297,9 @@ test "text that points at no port takes the top row" {
   var desk = Desk.in_room(example_room())
   desk.expect_chosen("7 pp3 r12", "R12-PP3-P17")
 }
+
+test "a first end that's too long for the list's title can still be read" {
+  var desk = Desk.in_room(room_of([("DC1-HALL2-R12-PP3", "P1 P17 P18", "")]))
+  expect desk.press("p17\r").text().contains("Second end, from DC1-HALL2-R12-PP3-P17")
+  expect desk.press("p18").text().contains("Second end, from DC1-HALL2-R12-PP3-P17")
+}
