@@ -18,6 +18,8 @@ Type `r12 pp3 17` and Enter, and then `r23 p5` and Enter. It proposes a 7,000 mm
 | Tab | Moves to the plan, to scroll it, and back |
 | Ctrl-Q | Quits, and asks first if there are changes to write |
 
+While you choose the second end, the first end's label is in the list's title, or above the list if it's too long for that. It's cut only on a terminal that's too small for it, and then it keeps its end.
+
 While a proposal or the question about quitting is open, only the keys that it lists work, and Ctrl-C.
 
 The work order's file mustn't exist yet, and its folder has to be one that you can write to. If the session ends with changes that aren't written, the order is printed on the terminal instead. If the terminal itself closes, as when a remote connection drops, those changes are lost.
@@ -72,6 +74,7 @@ Each write first reads the work order's file, and is refused unless that's missi
 - Matching, ranking and highlighting labels by their fragments.
 - Which ports fragments point at, and the words of the warning. Generated sessions aim at ports in many spellings, and are compared with a plain model.
 - The screen and its keys: that the row drawn as selected is the port that Enter takes, and that the jumper shown is the one accepted and written. Generated sessions in generated rooms are compared with a plain model after every step, and then replayed with all their keys sent at once. Quitting is tried on fixed sessions.
+- Showing the first end, with generated labels on terminals of many sizes.
 - Laying out the work order's heading and tables as text, which is read back in generated rooms.
 - Saving it: with a failing disk, a power cut, two sessions at once, and another program that makes the file first.
 - Starting and stopping: opening the files that the command line names, refusing a work order that couldn't be made, the exit codes, and printing a plan that wasn't written.

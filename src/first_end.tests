@@ -9,8 +9,8 @@ import ./view
 
 with Fs, Disk, FileInfo, FileControl = FakeDisk.new()
 
-// The list's border, the input, the count and one port, and then the notice and the keys.
-const needed_rows = 7
+// The list's border, the input, the count and one port.
+const list_rows = 5
 
 // Chooses the first of the panel's two ports, and returns the screen's lines.
 fn screen_after_choosing(panel: Str, size: (Int, Int)) -> List<Text> {
@@ -27,28 +27,37 @@ test "the first end is shown whole, or else fills the rows that are spare and ke
   seed: u64,
 ) {
   var rng = random.new(seed)
-  (columns, rows) = (20 + rng.below(100), needed_rows + 1 + rng.below([3, 20][rng.below(2)]))
+  (columns, rows) = (20 + rng.below(100), 6 + rng.below([6, 20][rng.below(2)]))
   length = rng.below([20, 300][rng.below(2)])
   panel = "R" + List.filled_by(length, _ => copy letters[rng.below(letters.size)]).join("")
   lines = screen_after_choosing(panel, (columns, rows))
 
   // The list is never pushed off the screen.
   top = lines.find_where(line => line.starts_with("╭")) else panic("there's no list")
-  expect top <= rows - needed_rows and lines[top + 3].starts_with("│ ")
+  bottom = lines.find_where(line => line.starts_with("╰")) else panic("the list has no end")
+  spare_rows = max(bottom + 1 - list_rows, 0)
+  expect top <= spare_rows
+
+  // With no rows above the list, the label is in its title.
+  frame_top = lines[top].cut_text("╮").0
+  title = frame_top.trim_prefix("╭").replace("─", "")
+  places: List<Text> = if top == 0 { [title] } else { copy lines[..top] }
+  width = if top == 0 { unicode.display_width(frame_top) - 3 } else { columns }
 
   // A space can't be seen at the end of a row.
-  label = "{panel}-P17".replace(" ", "")
-  shown = lines[..max(top, 1)].join("").replace(" ", "")
-  if shown.contains(label) { return }
+  label = "{panel}-P17"
+  shown = places.join("").replace(" ", "")
+  if shown.ends_with(label.replace(" ", "")) { return }
 
-  expect shown.starts_with("…") and label.ends_with(shown.trim_prefix("…"))
-  expect top == rows - needed_rows
-  expect unicode.display_width("{panel}-P17") > top * (columns - 1)
-  expect lines[..top].all(line => unicode.display_width(line) >= columns - 2 - top)
+  expect shown.starts_with("…") and label.replace(" ", "").ends_with(shown.trim_prefix("…"))
+
+  // A wide letter may leave a column unused in each row.
+  expect top == spare_rows and unicode.display_width(label) > places.size * (width - 1)
+  expect places.all(line => unicode.display_width(line) >= width - 2 - places.size)
 }
 
 test "with no row to spare, the list's title has as much of the first end's end as fits" {
   (columns, title) = each((80, "DC1-HALL2-R12-PP3-P17"), (40, "…-R12-PP3-P17"))
-  lines = screen_after_choosing("DC1-HALL2-R12-PP3", (columns, each(5, needed_rows)))
+  lines = screen_after_choosing("DC1-HALL2-R12-PP3", (columns, each(5, 7)))
   expect lines[0].starts_with("╭ {title} ")
 }

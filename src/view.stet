@@ -13,11 +13,21 @@ const muted = Style { dim: true }
 const strong = Style { color: :green, bold: true }
 const max_route_columns = 160
 
+// A panel's corners, and a space on each side of its title.
+const title_margin = 4
+
+// The list's border, the input, the count and one port.
+const min_ports_rows = 5
+
 // This runs again after every key, so change the state only inside a handler.
 pub fn show(edit app: App) {
-  ui.row(height: :fill, () => {
-    ports_panel(edit app)
-    plan_panel(app)
+  ui.with_size((columns, rows) => {
+    (banner, title) = heading(app, columns, rows)
+    for line in banner { ui.label(line) }
+    ui.row(height: :fill, () => {
+      ports_panel(edit app, title, ports_width(columns))
+      plan_panel(app)
+    })
   })
 
   notice_line(app)
@@ -33,14 +43,54 @@ pub fn show(edit app: App) {
   if app.is_confirming_quit { quit_dialog(edit app) }
 }
 
-fn ports_panel(edit app: App) {
-  title = if app.picker.first is some(first) {
-    "Second end, from {app.label(first)}"
-  } else {
-    "First end"
+fn ports_width(columns: Size) -> Size { columns * 4 / 9 }
+
+// Returns the lines to draw above the panels, and the list's title. One of them has the first end.
+fn heading(app: App, columns: Size, rows: Size) -> (List<Text>, Text) {
+  first = app.picker.first else return ([], "First end")
+  label = app.label(first)
+  whole = "Second end, from {label}"
+  title_columns = ports_width(columns) - title_margin
+  if unicode.display_width(whole) <= title_columns { return ([], whole) }
+
+  spare_rows = rows - min_ports_rows
+  if spare_rows <= 0 { return ([], unicode.truncate_start(label, title_columns)) }
+
+  lines = wrapped(whole, columns)
+  banner = if lines.size <= spare_rows { lines } else { wrapped_end(label, columns, spare_rows) }
+  (banner, "Second end")
+}
+
+// Fills each row, where `ui.text` would break at spaces and might need more rows.
+fn wrapped(text: Str, columns: Int) -> List<Text> {
+  var lines = List<Text>(), columns_left = 0
+  for letter in unicode.graphemes(text) {
+    width = unicode.display_width(letter)
+    if lines.is_empty() or width > columns_left {
+      lines.push("")
+      columns_left = columns
+    }
+
+    lines[lines.size - 1].add(letter)
+    columns_left -= width
   }
 
-  ui.panel(title, width: :weighted(4), padding: (1, 0), () => {
+  lines
+}
+
+// Wraps as much of the text's end as fits in these rows.
+fn wrapped_end(text: Str, columns: Int, rows: Int) -> List<Text> {
+  // A wide letter can't be split, so the rows may hold less than their area.
+  for kept in reverse 1..=columns * rows {
+    lines = wrapped(unicode.truncate_start(text, kept), columns)
+    if lines.size <= rows { return lines }
+  }
+
+  []
+}
+
+fn ports_panel(edit app: App, title: Str, columns: Size) {
+  ui.panel(title, width: :fixed(columns), padding: (1, 0), () => {
     var typed = copy app.picker.typed
     is_entered = ui.text_input("search", edit typed, placeholder: "Type part of a label")
     if typed != app.picker.typed { app.search(typed) }
@@ -59,7 +109,7 @@ fn plan_panel(app: App) {
   jumpers = app.picker.plan.jumpers.values[..]
   status = if app.has_unwritten_changes() { ", not written" } else { "" }
   title = "Plan: {jumpers.size.with_noun("jumper")}{status}"
-  ui.panel(title, width: :weighted(5), padding: (1, 0), () => {
+  ui.panel(title, width: :fill, padding: (1, 0), () => {
     ui.scroll_list("plan", jumpers.size, follows_end: true, at => ui.row(gap: 1, () => {
       ui.text(app.ends(jumpers[at]), width: :fill)
       ui.label(mm(jumpers[at].length_mm), style: strong)
