@@ -54,7 +54,11 @@ pub fn Room.find(self, label: Str) -> PortId? {
 pub fn Room.label(self, port: PortId) -> Str { @ports.at(port).label }
 
 // The port's place in the plan file.
-pub fn Room.position(self, port: PortId) -> Size { @ports.by_id.position_of(port) }
+pub fn Room.position(self, port: PortId) -> Size {
+  claim @ports.by_id.id_at(result) == port
+
+  @ports.by_id.position_of(port)
+}
 
 // What a search finds, lit or not. Each list has the best match first.
 pub data Matches {
