@@ -1,7 +1,7 @@
 # Notes
 
 ## Open questions
-None.
+1. If a reopened order's file is removed or moved away during the session, should Ctrl-S refuse? Today it makes the file again, as it does for an order that the session wrote, since that destroys nothing. But the order may have been moved because it was patched.
 
 ## Rules that must always hold
 1. I'm never offered a port that is lit, that is in my plan already, or that I've just chosen as the first end.
@@ -9,9 +9,12 @@ None.
 3. I'm given the shortest stock jumper that reaches, and a pair is refused only if none does.
 4. No port is in two jumpers of my plan.
 5. Undo takes back my last jumper and no other, and its ports are free again.
-6. The work order has exactly the jumpers that I accepted, and writing it never destroys a file that this session didn't write.
+6. The work order has exactly the jumpers of my plan. Writing never destroys a file, other than an order that this session wrote or reopened and that nobody has changed since.
 7. If what I type points only at ports that I can't have, I'm told why, and Enter on the top row takes no port. README.md says which ports text points at.
 8. If it points at a port that I can have, the top row is a port that it points at.
+9. A port that's reserved by another order is never offered, and is in no jumper of my plan.
+10. Reopening loses nothing silently: each of the order's jumpers is in my plan, in order and right for today's room, or I'm shown why it isn't.
+11. Every work order that the console writes can be read back, whatever its labels.
 
 ## Other rules
 - The ports that the text points at are listed first. Next come those that have the typed fragments in order, led by those that have each typed number whole, so `pp1 2` finds PP1-P2 or PP01-P02 before PP12. With nothing typed, ports are in the plan file's order.
@@ -21,11 +24,17 @@ None.
 - Labels that only look alike are different ports, as with a Latin P and a Cyrillic one, or a space and a no-break space.
 - The tray path is both drops and the shortest route, even between two ports of one panel.
 - Stock doesn't run out.
-- The plan file is read once, at the start, and is never changed. A work order doesn't light its ports, so another session offers them until someone marks them as lit.
+- The plan file is read once, at the start, and is never changed. A work order doesn't light its ports, so a session that doesn't name that order offers them until someone marks them as lit.
 - A refused pair, or an undo, leaves the first end chosen.
 - A plan file is refused if it has an unknown or repeated field, two labels that differ at most in case, a lit port that its panel doesn't have, or a name that is empty, is unprintable, has an invisible character such as a zero-width space or joiner, or has a space at either end.
 - The names of tray points, and those in `lit`, have to match exactly, including their case. A panel's tray point needn't be on any tray, and then it reaches only the panels at that same point.
 - A length in the plan file is at most 4,294,967,295 mm. The slack and a drop may be 0, but a tray or a stock length may not.
 - The work order is written only when the technician asks, even if the terminal closes. Quitting doesn't check that it's still there.
-- Each write replaces the session's earlier work order with the whole plan. It's refused if someone else has made or changed that file meanwhile.
-- The exit code is 0 after a quit, 130 after Ctrl-C, 2 for a wrong command line, and 1 if the plan file, the work order's name or the terminal can't be used at the start.
+- Each write replaces the order that the session reopened or last wrote with the whole plan, numbered from 1. It's refused if someone else has made or changed that file meanwhile.
+- A file is a whole work order only if it's exactly what the console would write for its rows and its slack, and no two of its labels differ at most in case. So one whose spacing or line endings were changed is refused.
+- An OTHER's labels are matched in any case too. Its ports are reserved even if its jumpers would be dropped today.
+- A link to ORDER counts as ORDER, and is skipped among the OTHERs. ORDER is skipped there even if it doesn't exist yet.
+- A dropped jumper is given one reason: what's wrong with its From, or else with its To, or else with the pair. A port that's both lit and reserved is called lit.
+- A reopened plan counts as not written even if only the slack or a label's case differs from the file, though neither is listed.
+- Leaving at the list of what has changed asks nothing and prints no order, since reopening gives the same plan again.
+- The exit code is 0 after a quit, 130 after Ctrl-C, 2 for a wrong command line, and 1 if the plan file, ORDER, an OTHER or the terminal can't be used at the start.
