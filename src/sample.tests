@@ -23,6 +23,27 @@ pub const plan_text = """
   }
   """
 
+const example_file: [u8] = embed "../examples/room.json"
+
+pub fn example_text() -> Text { example_file.utf8_lossy() }
+
+// An order for the room in examples/, as it was written before orders could be read back.
+pub const monday_text = """
+  Work order: 3 jumpers
+  Slack: 300 mm at each end
+
+  No.  From         To            Jumper  Tray path  Route
+    1  R12-PP3-P17  R23-PP1-P5  7,000 mm   5,250 mm  R12 > R13 > East > R23
+    2  R13-PP1-P2   R23-PP1-P6  5,000 mm   4,400 mm  R13 > East > R23
+    3  R11-PP1-P3   R12-PP1-P5  2,000 mm   1,400 mm  R11 > R12
+
+  Take from stock
+  1 x  2,000 mm
+  1 x  5,000 mm
+  1 x  7,000 mm
+
+  """
+
 pub fn sample_room() -> Room {
   plan_file.parse(plan_text) catch e { panic("{e.reason}") }
 }
