@@ -2,7 +2,9 @@
 import io
 import ./jumper { Jumper, Refusal, can_join }
 import ./order_file { NotOurs, OrderFile }
+import ./other_orders { OtherOrder, reservations }
 import ./picker { Picker }
+import ./plan { Plan }
 import ./room { PortId, Room }
 import ./wording { mm }
 
@@ -18,15 +20,18 @@ pub type App {
   pub is_confirming_quit: Bool = false,
 }
   claim every method { identical(@picker.plan.room, old @picker.plan.room) }
+  claim every method { identical(@picker.plan.reserved, old @picker.plan.reserved) }
 
   // The plan changes only when the technician accepts or undoes a jumper.
   claim every method except [accept, undo] { identical(@picker.plan, old @picker.plan) }
 
-pub fn App.new(take room: Room, order_path: Path) -> App {
+pub fn App.new(take room: Room, order_path: Path, others: [OtherOrder] = []) -> App {
   claim identical(result.picker.plan.room.value, room)
     and result.picker.plan.jumpers.values.is_empty()
+  claim identical(result.picker.plan.reserved.value, reservations(room, others))
 
-  App { picker: Picker.new(room), order: OrderFile.new(order_path) }
+  reserved = reservations(room, others)
+  App { picker: Picker.new(Plan.new(room, reserved)), order: OrderFile.new(order_path) }
 }
 
 pub fn App.has_unwritten_changes(self) -> Bool { not @order.is_current(@picker.plan) }
@@ -52,6 +57,8 @@ pub fn App.why_withheld(self) -> Text? {
   port = try @picker.withheld
   reason = if @picker.plan.room.ports.at(port).is_lit {
     "already lit"
+  } else if @picker.plan.reserved.get(port) is some(order_name) {
+    "reserved by {order_name}"
   } else if port == @picker.first {
     "the first end"
   } else {

@@ -3,7 +3,7 @@ import file_details
 import sockets { FakeSignals }
 import system { FakeDisk, FakeEnv, FakeLog, FakeStdin, FakeStdout }
 import unix { FakeTerminal }
-import ./sample { plan_text, plan_with }
+import ./sample { example_text, plan_text, plan_with }
 
 const quit = "\x11"
 const write = "\x13"
@@ -131,11 +131,9 @@ test "a plan that wasn't written is printed, however the session ends" {
   expect Stdout.out.ends_with(work_order.text(plan_with([("R1-PP1-P2", "R2-PP1-P1")])))
 }
 
-const example_room: [u8] = embed "../examples/room.json"
-
 test "README.md's example gives the jumper that it says" {
   run_as_written()
-  Fs.files["room.json"] = copy example_room
+  Fs.files["room.json"] = example_text().into_bytes()
   Stdin.after(1s, "r12 pp3 17\rr23 p5\r\r{write}{quit}")
   expect main() == 0
   expect Fs.files["order.txt"].contains("R12-PP3-P17  R23-PP1-P5  7,000 mm   5,250 mm")

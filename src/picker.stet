@@ -2,7 +2,7 @@
 // nothing about the screen.
 import ./jumper { Jumper }
 import ./plan { Plan }
-import ./room { PortId, Room }
+import ./room { PortId }
 
 pub type Picker {
   pub readonly plan: Plan,
@@ -14,7 +14,7 @@ pub type Picker {
   // If the typed text points only at ports that can't be offered, the first in the plan file.
   pub readonly withheld: PortId? = none,
 }
-  // No port is offered that's lit, in the plan or the first end.
+  // No port is offered that's lit, reserved, in the plan or the first end.
   claim every port in @offered { @plan.is_free(port) and port != @first }
 
   // A port whose whole label is typed is at the top of the list, unless it can't be offered.
@@ -34,8 +34,10 @@ pub type Picker {
   claim if @first is some(port) { @plan.is_free(port) }
   claim if @proposal is some(proposed) { proposed.first == @first and @plan.can_accept(proposed) }
 
-  // The session stays in the room that it began in.
-  claim every method { identical(@plan.room, old @plan.room) }
+  // The session stays in the room that it began in, with the same ports reserved.
+  claim every method {
+    identical(@plan.room, old @plan.room) and identical(@plan.reserved, old @plan.reserved)
+  }
 
 spec fn tops_list(plan: Plan, first: PortId?, typed: Str, offered: [PortId]) -> Bool {
   pointed_at = plan.room.search(typed).pointed_at
@@ -85,11 +87,10 @@ fn available(plan: Plan, first: PortId?, ports: [PortId]) -> List<PortId> {
   ports.filter(port => plan.is_free(port) and port != first)
 }
 
-pub fn Picker.new(take room: Room) -> Picker {
-  claim identical(result.plan.room.value, room) and result.plan.jumpers.values.is_empty()
+pub fn Picker.new(take plan: Plan) -> Picker {
+  claim identical(result.plan, plan)
   claim result.first is none and result.proposal is none and result.typed.is_empty()
 
-  plan = Plan.new(room)
   (offered, withheld) = offers(plan, none, "")
   Picker { plan, offered, withheld }
 }

@@ -10,13 +10,13 @@ fn Picker.pick(edit self, typed: Str) {
 }
 
 test "a lit port isn't offered, even if its whole label is typed" {
-  var picker = Picker.new(sample_room())
+  var picker = Picker.new(Plan.new(sample_room()))
   picker.search("R2-PP1-P3")
   expect picker.offered.is_empty()
 }
 
 test "a refused pair leaves the first end chosen" {
-  var picker = Picker.new(sample_room())
+  var picker = Picker.new(Plan.new(sample_room()))
   picker.pick("r1 p2")
   expect picker.pick("r3-") fails jumper.Refusal.out_of_reach(10001)
   picker.pick("r2-")
@@ -24,7 +24,7 @@ test "a refused pair leaves the first end chosen" {
 }
 
 test "going back drops the proposal, then the typed text, and then the first end" {
-  var picker = Picker.new(sample_room())
+  var picker = Picker.new(Plan.new(sample_room()))
   picker.pick("r1 p2")
   picker.pick("r2-")
   picker.go_back()
@@ -83,7 +83,7 @@ fn choose_in_both(edit picker: Picker, edit model: Model, number: u8, accepts: B
 }
 
 test "a session agrees with a plain model" (steps: List<Step>) {
-  var picker = Picker.new(sample_room()), model = Model {}
+  var picker = Picker.new(Plan.new(sample_room())), model = Model {}
   for step in steps {
     match step {
       :choose(number) | :choose_and_decline(number) => if not picker.offered.is_empty() {

@@ -1,11 +1,13 @@
-// The jumpers that the technician has accepted in this session.
+// The jumpers that the technician has accepted.
 import idmap { Groups, Id, IdMap }
 import ./jumper { Jumper, fits }
 import ./room { Port, PortId, Room }
 
 pub type Plan {
-  // This is frozen because the screen copies its state at every key.
+  // These two are frozen because the screen copies its state at every key.
   pub readonly room: Frozen<Room>,
+  // The ports that other work orders have, each with that order's name.
+  pub readonly reserved: Frozen<Map<PortId, Text>>,
   // Only the last is ever removed, so `values` stays in the order in which they were accepted.
   pub readonly jumpers: IdMap<Jumper> = IdMap.new(),
   ends: Groups<Jumper, Port> = Groups.new(),
@@ -24,8 +26,16 @@ pub type Plan {
     if @jumpers.get(id) is some(planned) { is_sound(@room, planned) }
   }
 
-  // Planning never changes the room, so a port that was lit stays lit.
-  claim every method { identical(@room, old @room) }
+  claim every id: Id<Jumper> {
+    if @jumpers.get(id) is some(planned) {
+      not @reserved.has(planned.first) and not @reserved.has(planned.second)
+    }
+  }
+
+  // Planning never changes the room, so a port that was lit or reserved stays so.
+  claim every method {
+    identical(@room, old @room) and identical(@reserved, old @reserved)
+  }
 
 // Whether the jumper is the right length, and joins two different ports that aren't lit.
 pub spec fn is_sound(room: Room, planned: Jumper) -> Bool {
@@ -35,20 +45,25 @@ pub spec fn is_sound(room: Room, planned: Jumper) -> Bool {
     and not room.ports.at(planned.second).is_lit
 }
 
-pub fn Plan.new(take room: Room) -> Plan {
+pub fn Plan.new(take room: Room, take reserved: Map<PortId, Text> = Map()) -> Plan {
   claim identical(result.room.value, room) and result.jumpers.values.is_empty()
+  claim identical(result.reserved.value, reserved)
 
-  Plan { room: Frozen.of(room) }
+  Plan { room: Frozen.of(room), reserved: Frozen.of(reserved) }
 }
 
-// Whether this is one of the room's ports, and is neither lit nor in the plan.
+// Whether this is one of the room's ports, and isn't lit, reserved or in the plan.
 pub fn Plan.is_free(self, port: PortId) -> Bool {
   claim result
     == (@room.ports.get(port)?.is_lit == false
+      and not @reserved.has(port)
       and every planned in @jumpers.values { not planned.has_end(port) })
 
   proof every_jumper_has_an_id(@jumpers)
-  @room.ports.get(port) is some(found) and not found.is_lit and @ends.owner_of(port) is none
+  @room.ports.get(port) is some(found)
+    and not found.is_lit
+    and not @reserved.has(port)
+    and @ends.owner_of(port) is none
 }
 
 pub spec fn Plan.can_accept(self, proposed: Jumper) -> Bool {
@@ -82,6 +97,10 @@ pub fn Plan.undo(edit self) -> Jumper? {
 // The rules for a whole plan, in terms of the list that the screen and the work order show.
 pub proof fn is_safe_to_patch(plan: Plan) {
   claim every planned in plan.jumpers.values { is_sound(plan.room, planned) }
+  claim every planned in plan.jumpers.values {
+    every port, _ in plan.reserved.value { not planned.has_end(port) }
+  }
+
   claim every later in 0..plan.jumpers.size() {
     every earlier in 0..later {
       not plan.jumpers.values[earlier].has_end(plan.jumpers.values[later].first)

@@ -1,8 +1,11 @@
 // A small room for the tests of every module.
 import ./jumper
+import ./order_reader
+import ./other_orders { OtherOrder }
 import ./plan { Plan }
 import ./plan_file
 import ./room { PortId, Room }
+import ./work_order { Entry, WorkOrder }
 
 // R1 to R2 takes exactly a 3,000 mm jumper, and R2 to R3 one of 10,000 mm. R1 to R3 needs a
 // millimetre more than that, and no tray leads to R4.
@@ -43,6 +46,17 @@ pub const monday_text = """
   1 x  7,000 mm
 
   """
+
+pub fn monday() -> WorkOrder {
+  order_reader.parse(monday_text) catch _ { panic("it's whole") }
+}
+
+// Returns an order with a jumper between each pair of labels, whose lengths don't matter.
+pub fn other_order(name: Str, pairs: [(Str, Str)]) -> OtherOrder {
+  entries =
+    pairs.map(((first, second)) => Entry { first, second, length_mm: 1000, path_mm: 0, route: "A" })
+  OtherOrder { name, order: WorkOrder { slack_mm: 0, entries } }
+}
 
 pub fn sample_room() -> Room {
   plan_file.parse(plan_text) catch e { panic("{e.reason}") }

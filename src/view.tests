@@ -1,9 +1,10 @@
 // A Session runs the view with no terminal.
 import system { FakeDisk }
 import extra/tui { Frame }
+import ./other_orders { OtherOrder }
 import ./plan_file
 import ./room { Room }
-import ./sample { plan_text, room_of, sample_room }
+import ./sample { example_text, monday, plan_text, room_of, sample_room }
 
 const down = "\x1b[B"
 const escape = "\x1b"
@@ -213,9 +214,7 @@ test "Enter on a free port's whole label takes that port, and not a similar one"
   expect desk.press("{wanted}-P1\r").text().contains("Second end, from {wanted}-P1")
 }
 
-const example_plan: [u8] = embed "../examples/room.json"
-
-fn example_room() -> Room { plan_file.parse(example_plan.utf8_lossy()) }
+fn example_room() -> Room { plan_file.parse(example_text()) }
 
 fn Desk.in_room(take room: Room, size: (Int, Int) = (80, 24)) -> Desk {
   Desk { app: App.new(room, "order.txt"), session: ui.Session.new(size) }
@@ -302,4 +301,28 @@ test "a first end that's too long for the list's title can still be read" {
   var desk = Desk.in_room(room_of([("DC1-HALL2-R12-PP3", "P1 P17 P18", "")]))
   expect desk.press("p17\r").text().contains("Second end, from DC1-HALL2-R12-PP3-P17")
   expect desk.press("p18").text().contains("Second end, from DC1-HALL2-R12-PP3-P17")
+}
+
+fn Desk.around_monday(room_text: Str) -> Desk {
+  others = [OtherOrder { name: "mon.txt", order: monday() }]
+  Desk {
+    app: App.new(plan_file.parse(room_text), "tue.txt", others),
+    session: ui.Session.new((80, 24)),
+  }
+}
+
+test "a port that another order has isn't offered, and the screen says which order" {
+  var desk = Desk.around_monday(example_text())
+  screen = desk.press("").text()
+  expect screen.contains("147 free ports") and screen.contains("Plan: 0 jumpers ─")
+
+  if each(false, true) { desk.expect_chosen("r13 pp1 p3", "R13-PP1-P3") }
+  desk.expect_refused("r12 pp3 17", "R12-PP3-P17 is reserved by mon.txt.")
+}
+
+test "a reserved port that's lit is called lit, and its jumper's other end is still reserved" {
+  var desk = Desk.around_monday(example_text().replace(`["P1", "P7"]`, `["P1", "P7", "P17"]`))
+  desk.expect_refused("r12 pp3 17", "R12-PP3-P17 is already lit.")
+  _ = desk.press(escape)
+  desk.expect_refused("r23 pp1 p5", "R23-PP1-P5 is reserved by mon.txt.")
 }
