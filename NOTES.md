@@ -33,7 +33,7 @@
 - Each write replaces the order that the session reopened or last wrote with the whole plan, numbered from 1. It's refused if someone else has made or changed that file meanwhile.
 - A file is a whole work order only if it's exactly what the console would write for its rows and its slack, and no two of its labels differ at most in case. So one whose spacing or line endings were changed is refused.
 - An OTHER's labels are matched in any case too. Its ports are reserved even if its jumpers would be dropped today.
-- A link to ORDER counts as ORDER, and is skipped among the OTHERs. ORDER is skipped there even if it doesn't exist yet.
+- ORDER is skipped among the OTHERs even if it doesn't exist yet. A link to it is skipped too, but one that leads to no file is refused as missing.
 - A dropped jumper is given one reason: what's wrong with its From, or else with its To, or else with the pair. A port that's both lit and reserved is called lit.
 - A reopened plan counts as not written even if only the slack or a label's case differs from the file, though neither is listed.
 - Leaving at the list of what has changed asks nothing and prints no order, since reopening gives the same plan again.

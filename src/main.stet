@@ -1,4 +1,4 @@
-// jumper-picker PLAN ORDER
+// jumper-picker PLAN ORDER [OTHER ...]
 import cli
 import io
 import screen_io { ScreenIo }
@@ -7,10 +7,12 @@ import terminal
 import extra/term_ui as ui
 import ./app { App }
 import ./order_file
+import ./order_reader
+import ./other_orders { OtherOrder }
 import ./plan_file
 import ./room { Room }
 import ./view
-import ./work_order
+import ./work_order { WorkOrder }
 
 // Nothing changes a file but the one function that won't replace someone else's. A rehearsal is
 // proved to save nothing.
@@ -18,11 +20,12 @@ claim never uses files except [files.read, order_file.OrderFile.write, order_fil
 
 // Picks fiber jumpers for the room that PLAN describes, and writes their work order to ORDER.
 data Options {
-  plan: cli.File,   // the room's panels, ports, trays and stock lengths, as JSON
-  order: cli.File,  // a file that doesn't exist yet
+  plan: cli.File,          // the room's panels, ports, trays and stock lengths, as JSON
+  order: cli.File,         // a file that doesn't exist yet
+  others: List<cli.File>,  // work orders that haven't been patched yet, whose ports are reserved
 }
 
-Options is cli.Cli { plan as "PLAN", order as "ORDER" }
+Options is cli.Cli { plan as "PLAN", order as "ORDER", others as "OTHER" }
 
 // How long the program has to finish after a signal such as SIGTERM.
 const time_to_stop = 5s
@@ -33,6 +36,44 @@ fn load(path: Path) -> Room {
   text = io.read_text(path) catch e { fail Failure { message: "can't read the plan file: {e}" } }
   plan_file.parse(text) catch e {
     fail Failure { message: "the plan file isn't valid: {system.unquoted_line(e.reason)}" }
+  }
+}
+
+fn load_order(file: cli.File) -> WorkOrder {
+  text = io.read_text(file.path()) catch e {
+    fail Failure { message: "can't read a work order: {e}" }
+  }
+
+  order_reader.parse(text) catch e {
+    fail Failure {
+      message: match e {
+        :not_whole => "{file} isn't a whole work order, as the console writes one"
+        :port_twice(label) => "{file} isn't a whole work order, since it has {label} twice"
+      },
+    }
+  }
+}
+
+fn load_others(files: [cli.File], order_path: Path) -> List<OtherOrder> {
+  var others = List<OtherOrder>()
+  for file in files {
+    if not is_order(file.path(), order_path) {
+      others.push(OtherOrder { name: file.text(), order: load_order(file) })
+    }
+  }
+
+  others
+}
+
+// A path that can't be followed isn't the order's, which has been checked. Reading it will say why.
+fn is_order(path: Path, order_path: Path) -> Bool {
+  {
+    if io.is_same_file(path, order_path) { return true }
+
+    // A new order has no file yet, so only its place can be compared.
+    io.is_within(path, order_path) and io.is_within(order_path, path)
+  } catch io.Error(_) {
+    false
   }
 }
 
@@ -67,7 +108,8 @@ fn run_on_screen(edit app: App) -> ui.Ending {
 fn run(options: Options) -> u8 {
   room = load(options.plan.path())
   check_can_write(options.order.path())
-  var app = App.new(room, options.order.path())
+  others = load_others(options.others, options.order.path())
+  var app = App.new(room, options.order.path(), others)
   ending = run_on_screen(edit app)
 
   // This is the only copy if the file can't be written, or if Ctrl-C was a slip.

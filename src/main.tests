@@ -3,7 +3,7 @@ import file_details
 import sockets { FakeSignals }
 import system { FakeDisk, FakeEnv, FakeLog, FakeStdin, FakeStdout }
 import unix { FakeTerminal }
-import ./sample { example_text, plan_text, plan_with }
+import ./sample { example_text, monday_text, plan_text, plan_with }
 
 const quit = "\x11"
 const write = "\x13"
@@ -47,7 +47,7 @@ test "the terminal is put back after SIGTERM" {
 
 test "a wrong command line exits with 2" {
   Env.arguments = ["room.json"]
-  if each(false, true) { Env.arguments.extend(["order.txt", "extra.txt"]) }
+  if each(false, true) { Env.arguments.extend(["order.txt", "--extra"]) }
   expect main() == 2
 }
 
@@ -137,4 +137,76 @@ test "README.md's example gives the jumper that it says" {
   Stdin.after(1s, "r12 pp3 17\rr23 p5\r\r{write}{quit}")
   expect main() == 0
   expect Fs.files["order.txt"].contains("R12-PP3-P17  R23-PP1-P5  7,000 mm   5,250 mm")
+}
+
+fn put_file(name: Str, text: Str) { Fs.files[name] = copy text.bytes }
+
+// Sets up the room in examples/ and mon.txt, and gives this command line.
+fn start_with_monday(command_line: Str) {
+  run_as_written()
+  put_file("room.json", example_text())
+  put_file("mon.txt", monday_text)
+  Env.arguments = command_line.words().map(word => copy word)
+}
+
+// Only the cells that change are sent, so without this a text may come in pieces.
+const redraw = "\x0c"
+
+fn has_shown(text: Str) -> Bool { Stdout.out.contains(text) }
+
+test "another order's ports are reserved, under its name as it was given" {
+  start_with_monday("room.json tue.txt ./mon.txt mon.txt")
+  Stdin.after(1s, "r12 pp3 17\r{redraw}")
+  Stdin.after(2s, "{write}{quit}")
+  expect main() == 0 and has_shown("147 free ports")
+  expect has_shown("Refused: R12-PP3-P17 is reserved by ./mon.txt.")
+  expect Fs.files["mon.txt"] == monday_text and Fs.files["tue.txt"] == "Work order: 0 jumpers\n"
+}
+
+test "a new order is skipped among the others, however its path is spelled" {
+  start_with_monday("room.json tue.txt mon.txt {each("tue.txt", "./tue.txt", "old/../tue.txt")}")
+  put_file("old/sun.txt", "")
+  Stdin.after(1s, quit)
+  expect main() == 0 and has_shown("147 free ports")
+}
+
+// Makes one of the files that can't be used as a work order, and returns its name.
+fn unusable_order() -> Text {
+  put_file("noted.txt", "{monday_text}Done up to 2\n")
+  put_file("short.txt", monday_text.trim_suffix("1 x  7,000 mm\n"))
+  put_file("twice.txt", monday_text.replace("R12-PP1-P5", "R23-PP1-P5"))
+  put_file("empty.txt", "")
+  put_file("folder/mon.txt", monday_text)
+  put_file("locked.txt", monday_text)
+  Fs.denied = ["locked.txt"]
+  Fs.files["binary.txt"] = [0xff, 0xfe]
+  each(
+    "noted.txt",
+    "short.txt",
+    "twice.txt",
+    "empty.txt",
+    "room.json",
+    "missing.txt",
+    "folder",
+    "locked.txt",
+    "binary.txt",
+    "mon.txt/x",
+    "tue.txt/tue.txt",
+    "missing/tue.txt",
+    "folder/tue.txt",
+  )
+}
+
+fn expect_refused_at_start(name: Str) {
+  files_before = copy Fs.files
+  Stdin.after(1s, quit)
+  expect main() == 1 and has_logged(name) and Fs.files == files_before
+}
+
+test "it won't start if another order can't be used, and says which" {
+  start_with_monday("room.json tue.txt mon.txt")
+  name = unusable_order()
+  Env.arguments.push(name)
+  expect_refused_at_start(name)
+  expect not has_logged("mon.txt ")
 }
