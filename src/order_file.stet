@@ -2,20 +2,21 @@
 import io
 import ./jumper { Jumper }
 import ./plan { Plan }
-import ./work_order
+import ./work_order { WorkOrder }
 
 // How long to wait for another session that's writing the same file.
 const time_to_wait = 5s
 
 pub type OrderFile {
   path: Path,
-  // The jumpers that the file is known to list, or none after a write that failed.
+  // The jumpers that the file is known to list, or none if it may say anything else.
   written: List<Jumper>? = [],
-  // What this session may have left in the file. A write that failed may still have taken effect.
+  // The order that this session reopened, or what it may have left in the file. A write that failed
+  // may still have taken effect.
   own_texts: List<Text> = [],
 }
 
-// The file holds something that this session didn't put there.
+// The file holds something that this session didn't reopen or put there.
 pub data NotOurs {}
 
 data NoFile {}
@@ -38,6 +39,22 @@ pub fn OrderFile.new(path: Path) -> OrderFile {
   claim result.path == path and result.own_texts.is_empty()
 
   OrderFile { path }
+}
+
+// `found` is what the file held when it was opened, and `plan` is what the session starts with.
+pub fn OrderFile.reopened(path: Path, found: WorkOrder, plan: Plan) -> OrderFile {
+  claim result.path == path and result.own_texts == [found.text()]
+  claim result.is_current(plan) == (work_order.text(plan) == found.text())
+  claim every other: Plan {
+    if result.is_current(other) { other.jumpers.values == plan.jumpers.values }
+  }
+
+  text = found.text()
+  OrderFile {
+    path,
+    written: if work_order.text(plan) == text { plan.jumpers.values } else { none },
+    own_texts: [text],
+  }
 }
 
 // Whether the file lists this plan's jumpers. A plan that starts empty needs no file.
@@ -63,7 +80,7 @@ pub fn OrderFile.write(edit self, plan: Plan) {
   claim io.update.calls.size <= 1
   claim never uses files except [io.update, io.save_new]
 
-  // Nothing counts as the session's own unless it has tried to write it.
+  // Nothing more counts as the session's own unless it has tried to write it.
   claim every own in @own_texts { own == work_order.text(plan) or (old @own_texts).has(own) }
 
   text = work_order.text(plan)

@@ -1,5 +1,6 @@
 import system { FakeDisk }
 import tasks
+import ./order_reader
 import ./sample { plan_with }
 
 with Fs, Disk, FileInfo, FileControl = FakeDisk.new()
@@ -78,4 +79,58 @@ test "a power cut leaves the old order or the new one" {
   order.write(long_plan()) catch _ {}
   Disk.restart(each(0..4))
   expect lists(long_plan()) or (lists(short_plan()) and not order.is_current(long_plan()))
+}
+
+// Leaves the long plan's order in the file, as an earlier session would, and returns it.
+fn yesterdays_order() -> WorkOrder {
+  io.save("order.txt", work_order.text(long_plan()))
+  order_reader.parse(io.read_text("order.txt"))
+}
+
+test "a reopened order is current just when the plan's order is the same, and can be replaced" {
+  plan = each(long_plan(), short_plan(), plan_with([]))
+  var order = OrderFile.reopened("order.txt", yesterdays_order(), plan)
+  expect order.is_current(plan) == (plan.jumpers.size() == 2) and lists(long_plan())
+
+  order.write(short_plan())
+  expect lists(short_plan()) and order.is_current(short_plan())
+}
+
+test "a reopened order that someone has changed is left alone, even if it's still an order" {
+  var order = OrderFile.reopened("order.txt", yesterdays_order(), long_plan())
+  changed = each("{work_order.text(long_plan())}Done up to 2\n", work_order.text(short_plan()), "")
+  Fs.files["order.txt"] = copy changed.bytes
+  expect order.write(long_plan()) fails NotOurs {}
+  expect Fs.files["order.txt"] == changed
+}
+
+test "once a reopened order is replaced, a copy of it that someone puts back is left alone" {
+  var order = OrderFile.reopened("order.txt", yesterdays_order(), long_plan())
+  order.write(short_plan())
+  _ = yesterdays_order()
+  expect order.write(short_plan()) fails NotOurs {}
+  expect lists(long_plan())
+}
+
+// Returns whether a session that has reopened this order could write this plan over it.
+fn writes_over(found: WorkOrder, plan: Plan) -> Bool {
+  var order = OrderFile.reopened("order.txt", found, long_plan())
+  order.write(plan) catch _ { return false }
+  true
+}
+
+test "of two sessions that reopen one order and write at once, one is refused" {
+  (found, plans) = (yesterdays_order(), [short_plan(), plan_with([])])
+  has_written = simulate(only: [], () => tasks.map_index(2, at => writes_over(found, plans[at])))
+  expect has_written[0] != has_written[1]
+  expect lists(plans[if has_written[0] { 0 } else { 1 }])
+}
+
+test "whatever the disk does, a reopened order is whole, and can be written again" {
+  var order = OrderFile.reopened("order.txt", yesterdays_order(), long_plan())
+  simulate(() => order.write(short_plan()) catch _ {})
+  expect lists(short_plan()) or (lists(long_plan()) and not order.is_current(short_plan()))
+
+  order.write(plan_with([]))
+  expect lists(plan_with([]))
 }
