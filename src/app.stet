@@ -2,11 +2,14 @@
 import io
 import ./jumper { Jumper, Refusal, can_join }
 import ./order_file { NotOurs, OrderFile }
+import ./order_reader { has_no_port_twice }
 import ./other_orders { OtherOrder, reservations }
 import ./picker { Picker }
 import ./plan { Plan }
+import ./reopening { Change, carry_over }
 import ./room { PortId, Room }
-import ./wording { mm }
+import ./wording { mm, shortfall }
+import ./work_order { WorkOrder }
 
 // What came of the technician's last action.
 pub type Notice = done(Text) | problem(Text)
@@ -14,6 +17,8 @@ pub type Notice = done(Text) | problem(Text)
 pub type App {
   pub readonly picker: Picker,
   order: OrderFile,
+  // What reopening did to the order's jumpers. Picking starts once the technician has seen it.
+  pub readonly unseen_changes: Frozen<List<Change>> = Frozen.of([]),
   // A position in the picker's offered ports, or 0 if there are none.
   pub selected: Size = 0,
   pub readonly notice: Notice? = none,
@@ -33,6 +38,26 @@ pub fn App.new(take room: Room, order_path: Path, others: [OtherOrder] = []) -> 
   reserved = reservations(room, others)
   App { picker: Picker.new(Plan.new(room, reserved)), order: OrderFile.new(order_path) }
 }
+
+// Starts with the jumpers of `found`, the order that's at `order_path`.
+pub fn App.reopen(
+  take room: Room,
+  order_path: Path,
+  found: WorkOrder,
+  others: [OtherOrder] = [],
+) -> App {
+  proved require has_no_port_twice(found.entries)
+
+  reserved = reservations(room, others)
+  var plan = Plan.new(room, reserved)
+  changes = carry_over(edit plan, found.entries)
+  order = OrderFile.reopened(order_path, found, plan)
+  App { picker: Picker.new(plan), order, unseen_changes: Frozen.of(changes) }
+}
+
+pub fn App.is_picking(self) -> Bool { @unseen_changes.is_empty() }
+
+pub fn App.start_picking(edit self) { @unseen_changes = Frozen.of([]) }
 
 pub fn App.has_unwritten_changes(self) -> Bool { not @order.is_current(@picker.plan) }
 
@@ -106,11 +131,9 @@ pub fn App.choose_selected(edit self) {
 }
 
 fn explain(refusal: Refusal, room: Room) -> Text {
-  match (refusal, room.stock_mm.max()) {
-    (:no_route, _) => "no tray route leads there from the first end."
-    (:out_of_reach(needed_mm), some(longest)) =>
-      "it needs {mm(needed_mm)}, and the longest in stock is {mm(longest)}."
-    (:out_of_reach(needed_mm), none) => "it needs {mm(needed_mm)}, and there are no stock lengths."
+  match refusal {
+    :no_route => "no tray route leads there from the first end."
+    :out_of_reach(needed_mm) => "{shortfall(needed_mm, room.stock_mm)}."
   }
 }
 

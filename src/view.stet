@@ -3,6 +3,7 @@ import unicode
 import extra/term_ui as ui
 import extra/tui { Run, Style }
 import ./app { App }
+import ./changes_view
 import ./jumper { Jumper }
 import ./room { matched_offsets }
 import ./wording { along, mm }
@@ -21,6 +22,10 @@ const min_ports_rows = 5
 
 // This runs again after every key, so change the state only inside a handler.
 pub fn show(edit app: App) {
+  if app.is_picking() { show_picking(edit app) } else { changes_view.show(edit app) }
+}
+
+fn show_picking(edit app: App) {
   ui.with_size((columns, rows) => {
     (banner, title) = heading(app, columns, rows)
     for line in banner { ui.label(line) }
