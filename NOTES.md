@@ -34,6 +34,7 @@
 - A file is a whole work order only if it's exactly what the console would write for its rows and its slack, and no two of its labels differ at most in case. So one whose spacing or line endings were changed is refused.
 - An OTHER's labels are matched in any case too. Its ports are reserved even if its jumpers would be dropped today.
 - ORDER is skipped among the OTHERs even if it doesn't exist yet. A link to it is skipped too, but one that leads to no file is refused as missing.
+- An order that could be read but not replaced, such as a read-only one, is refused at the start with `--reopen`. It can still be an OTHER.
 - A dropped jumper is given one reason: what's wrong with its From, or else with its To, or else with the pair. A port that's both lit and reserved is called lit.
 - A reopened plan counts as not written even if only the slack or a label's case differs from the file, though neither is listed.
 - Leaving at the list of what has changed asks nothing and prints no order, since reopening gives the same plan again.

@@ -157,3 +157,11 @@ test "the list can be drawn on a screen of any size" (columns: u8, rows: u8) {
   _ = desk.press("{page_down}\r")
   expect desk.app.is_picking()
 }
+
+test "a reopened order that another program has added to is left alone, and the screen says so" {
+  run_as_written()
+  var desk = Desk.new(example_text())
+  Fs.files["mon.txt"].extend("Done up to 2\n")
+  expect desk.press("\x13").contains("Not written: someone else")
+  expect Fs.files["mon.txt"] == "{monday_text}Done up to 2\n"
+}

@@ -1,4 +1,4 @@
-// jumper-picker PLAN ORDER [OTHER ...]
+// jumper-picker PLAN ORDER [OTHER ...] [--reopen]
 import cli
 import io
 import screen_io { ScreenIo }
@@ -21,8 +21,9 @@ claim never uses files except [files.read, order_file.OrderFile.write, order_fil
 // Picks fiber jumpers for the room that PLAN describes, and writes their work order to ORDER.
 data Options {
   plan: cli.File,          // the room's panels, ports, trays and stock lengths, as JSON
-  order: cli.File,         // a file that doesn't exist yet
+  order: cli.File,         // a file that doesn't exist yet, unless it's reopened
   others: List<cli.File>,  // work orders that haven't been patched yet, whose ports are reserved
+  reopen: Bool,            // start with the jumpers that ORDER already has
 }
 
 Options is cli.Cli { plan as "PLAN", order as "ORDER", others as "OTHER" }
@@ -78,10 +79,12 @@ fn is_order(path: Path, order_path: Path) -> Bool {
 }
 
 // If the work order can't be written, it's better to learn that before the work is done.
-fn check_can_write(order_path: Path) {
+fn check_can_write(order_path: Path, may_exist: Bool) {
   {
-    if io.exists(order_path) {
-      fail Failure { message: "the work order's file already exists, so choose another name" }
+    if not may_exist and io.exists(order_path) {
+      fail Failure {
+        message: "the work order's file already exists, so give --reopen or choose another name",
+      }
     }
 
     order_file.rehearse_write(order_path)
@@ -105,15 +108,25 @@ fn run_on_screen(edit app: App) -> ui.Ending {
   ending
 }
 
-fn run(options: Options) -> u8 {
+fn open(options: Options) -> App {
   room = load(options.plan.path())
-  check_can_write(options.order.path())
-  others = load_others(options.others, options.order.path())
-  var app = App.new(room, options.order.path(), others)
+  order_path = options.order.path()
+  reopened = if options.reopen { some(load_order(options.order)) } else { none }
+  check_can_write(order_path, may_exist: options.reopen)
+  others = load_others(options.others, order_path)
+  match reopened {
+    some(found) => App.reopen(room, order_path, found, others)
+    none => App.new(room, order_path, others)
+  }
+}
+
+fn run(options: Options) -> u8 {
+  var app = open(options)
   ending = run_on_screen(edit app)
 
-  // This is the only copy if the file can't be written, or if Ctrl-C was a slip.
-  if app.has_unwritten_changes() {
+  // This is the only copy if the file can't be written, or if Ctrl-C was a slip. Before picking
+  // has started there's nothing to lose, since reopening gives the same plan again.
+  if app.is_picking() and app.has_unwritten_changes() {
     Log.line("jumper-picker: the plan's last changes weren't written, so it's printed here")
     Console.print(work_order.text(app.picker.plan).trim_end())
   }

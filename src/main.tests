@@ -80,7 +80,7 @@ test "it won't start on a work order that exists, or on the plan file itself" {
   run_as_written()
   Fs.files["order.txt"] = copy "yesterday's".bytes
   Env.arguments = ["room.json", each("order.txt", "room.json")]
-  expect main() == 1 and has_logged("already exists")
+  expect main() == 1 and has_logged("already exists") and has_logged("--reopen")
 }
 
 test "it won't start if the work order's folder is missing" {
@@ -209,4 +209,118 @@ test "it won't start if another order can't be used, and says which" {
   Env.arguments.push(name)
   expect_refused_at_start(name)
   expect not has_logged("mon.txt ")
+}
+
+test "it won't start if a reopened order can't be used, and says which" {
+  start_with_monday("room.json")
+  name = unusable_order()
+  Env.arguments.extend([name, "--reopen"])
+  expect_refused_at_start(name)
+}
+
+test "it won't reopen an order that it couldn't write" {
+  start_with_monday("room.json old/mon.txt --reopen")
+  put_file("old/mon.txt", monday_text)
+  (path, mode) = each(("old", 0o555), ("old/mon.txt", 0o444))
+  file_details.chmod(system.any_path(path), mode)
+  expect_refused_at_start("old/mon.txt")
+}
+
+test "a reopened order's jumpers are in the plan, and quitting leaves its file as it was" {
+  start_with_monday(each("room.json mon.txt --reopen", "--reopen room.json mon.txt"))
+  Stdin.after(1s, "r12 pp3 17{redraw}")
+  Stdin.after(2s, quit)
+  files_before = copy Fs.files
+  expect main() == 0 and Fs.files == files_before
+  expect has_shown("Plan: 3 jumpers")
+    and has_shown("147 free ports")
+    and not has_shown("not written")
+  expect has_shown("R12-PP3-P17 is already in the plan.") and Log.lines.is_empty()
+}
+
+test "after an undo and another jumper, the order is what a single session would write" {
+  start_with_monday("room.json mon.txt --reopen")
+  Stdin.after(1s, "\x1a{redraw}")
+  Stdin.after(2s, "r13 pp1 p3\rmdf pp1 p4\r\r{write}{quit}")
+  expect main() == 0 and has_shown("Took back R11-PP1-P3 to R12-PP1-P5.")
+
+  Env.arguments = ["room.json", "single.txt"]
+  Stdin.after(
+    1s,
+    "r12 pp3 p17\rr23 p5\r\rr13 pp1 p2\rr23 p6\r\rr13 pp1 p3\rmdf p4\r\r{write}{quit}",
+  )
+  expect main() == 0 and Fs.files["mon.txt"] == Fs.files["single.txt"]
+  expect Fs.files["mon.txt"].contains("3  R13-PP1-P3   MDF-PP1-P4  10,000 mm")
+}
+
+fn start_with_more_slack() {
+  start_with_monday("room.json mon.txt --reopen")
+  put_file("room.json", example_text().replace(`"slack_mm": 300`, `"slack_mm": 400`))
+}
+
+test "with more slack, the order that's written takes longer jumpers from stock" {
+  start_with_more_slack()
+  Stdin.after(1s, "\r{write}{quit}")
+  expect main() == 0 and has_shown("was 5,000 mm, now 7,000 mm")
+  expect Fs.files["mon.txt"].ends_with("Take from stock\n1 x  3,000 mm\n2 x  7,000 mm\n")
+}
+
+test "a reopened plan that isn't written is printed, unless the session ends at the list" {
+  start_with_more_slack()
+  (keys, exit_code, is_printed) =
+    each((quit, 0, false), ("\x03", 130, false), ("\r\x11q", 0, true), ("\r\x03", 130, true))
+  Stdin.after(1s, keys)
+  expect main() == exit_code and Fs.files["mon.txt"] == monday_text
+  expect has_shown("Take from stock") == is_printed
+}
+
+test "a reopened order is skipped among the others, whose ports it then gives up" {
+  start_with_monday("room.json wed.txt")
+  Stdin.after(1s, "r13 pp1 p2\rr21 pp2 p1\r\r{write}{quit}")
+  expect main() == 0
+  wednesday = copy Fs.files["wed.txt"]
+
+  file_details.make_symlink("mon.txt", "link.txt")
+  file_details.make_hard_link("mon.txt", "twin.txt")
+  itself = each("./mon.txt", "mon.txt", "link.txt", "twin.txt")
+  Env.arguments = ["room.json", "mon.txt", itself, "wed.txt", "--reopen"]
+  Stdout.out = ""
+  Stdin.after(1s, "\r{redraw}")
+  Stdin.after(2s, "r23 pp1 p6\r{redraw}")
+  Stdin.after(3s, "{write}{quit}")
+  expect main() == 0 and Fs.files["wed.txt"] == wednesday
+  expect has_shown("written: 1 jumper") and has_shown("2. R13-PP1-P2 to R23-PP1-P6")
+  expect has_shown("Dropped: R13-PP1-P2 is reserved by wed.txt.")
+  expect has_shown("147 free ports") and has_shown("Second end, from R23-PP1-P6")
+  expect Fs.files["mon.txt"].contains("2  R11-PP1-P3")
+}
+
+const odd_room = """
+  \{
+    "slack_mm": 0, "stock_mm": [1000], "trays": [],
+    "panels": [
+      \{"name": "Hall  2 東", "tray_point": "X > Y", "drop_mm": 0, "ports": ["A  1", "1,000 mm"], "lit": []}
+    ]
+  }
+  """
+
+test "an order with odd labels, or with no jumpers, can be reopened and planned around" {
+  start_with_monday("room.json odd.txt")
+  put_file("room.json", odd_room)
+  (keys, plan_title, free) =
+    each(("\r\r\r", "Plan: 1 jumper", "0 free"), ("", "Plan: 0 jumpers", "2 free"))
+  Stdin.after(1s, "{keys}{write}{quit}")
+  expect main() == 0
+
+  is_reopened = each(true, false)
+  Env.arguments = if is_reopened {
+    ["room.json", "odd.txt", "--reopen"]
+  } else {
+    ["room.json", "new.txt", "odd.txt"]
+  }
+
+  Stdout.out = ""
+  Stdin.after(1s, quit)
+  expect main() == 0 and has_shown(free) and not has_shown("not written")
+  expect has_shown(if is_reopened { plan_title } else { "Plan: 0 jumpers" })
 }
