@@ -57,13 +57,18 @@ pub fn ModelRoom.new(seed: u64) -> ModelRoom {
     length_mm: 250 + some_length(edit rng, 2000),
   })
 
+  stock_mm = List.filled_by(2 + rng.below(5), _ => 750 + some_length(edit rng, 5000))
+  slack_mm = some_length(edit rng, 250)
+  plan_text = plan_json(slack_mm, stock_mm, trays, panel_entries)
+  ModelRoom { plan_text, ports, trays, stock_mm, slack_mm }
+}
+
+fn plan_json(slack_mm: Int, stock_mm: [Int], trays: [ModelTray], panel_entries: [Text]) -> Text {
   tray_entries = trays.map(tray => {
     "\{\"from\": \"T{tray.from}\", \"to\": \"T{tray.to}\", \"length_mm\": {tray.length_mm}}"
   })
 
-  stock_mm = List.filled_by(2 + rng.below(5), _ => 750 + some_length(edit rng, 5000))
-  slack_mm = some_length(edit rng, 250)
-  plan_text = """
+  """
     \{
       "slack_mm": {slack_mm},
       "stock_mm": {stock_mm},
@@ -71,7 +76,46 @@ pub fn ModelRoom.new(seed: u64) -> ModelRoom {
       "panels": [{panel_entries.join(", ")}]
     }
     """
-  ModelRoom { plan_text, ports, trays, stock_mm, slack_mm }
+}
+
+// Returns the room after up to three changes.
+pub fn ModelRoom.some_days_later(self, edit rng: random.Rng) -> ModelRoom {
+  var room = copy self
+  for _ in 0..rng.below(4) {
+    (port, tray) = (rng.below(room.ports.size), rng.below(room.trays.size))
+    match rng.below(8) {
+      0 => room.ports[port].is_lit = true
+      1 => room.ports[port].label.add("X")
+      2 => room.ports[port].label = room.ports[port].label.lower_ascii()
+      3 => room.ports[port].drop_mm = some_length(edit rng, 750)
+      4 => room.trays[tray].length_mm = 250 + some_length(edit rng, 2000)
+      5 => room.trays[tray].to = rng.below(point_count)
+      6 => room.stock_mm[rng.below(room.stock_mm.size)] = 750 + some_length(edit rng, 5000)
+      else => room.slack_mm = some_length(edit rng, 250)
+    }
+  }
+
+  room.plan_text =
+    plan_json(room.slack_mm, room.stock_mm, room.trays, room.ports.map(port => own_panel(port)))
+  room
+}
+
+fn own_panel(port: ModelPort) -> Text {
+  (panel, some(name)) = port.label.cut_last('-') else panic("a label has a dash")
+  place = "\"tray_point\": \"T{port.point}\", \"drop_mm\": {port.drop_mm}"
+  lit = if port.is_lit { "\"{name}\"" } else { "" }
+  "\{\"name\": \"{panel}\", {place}, \"ports\": [\"{name}\"], \"lit\": [{lit}]}"
+}
+
+// Returns up to this many jumpers that could be in one plan.
+pub fn ModelRoom.some_jumpers(self, edit rng: random.Rng, most: Size) -> List<ModelJumper> {
+  var dark = @ports.filter(port => not port.is_lit), jumpers = List<ModelJumper>()
+  rng.shuffle(edit dark)
+  for at in 1..dark.size by 2 {
+    if @jumper(dark[at - 1].label, dark[at].label) is some(jumper) { jumpers.push(jumper) }
+  }
+
+  copy jumpers.first_items(most)
 }
 
 pub fn ModelRoom.port(self, label: Str) -> ModelPort {

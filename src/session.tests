@@ -5,6 +5,8 @@ import extra/term_ui as ui
 import extra/tui { Frame }
 import ./app { App }
 import ./generated { ModelJumper, ModelRoom, cells, model_mm }
+import ./order_reader
+import ./other_orders { OtherOrder }
 import ./plan_file
 import ./view
 
@@ -42,6 +44,10 @@ data Model {
   proposal: ModelJumper? = none,
   jumpers: List<ModelJumper> = [],
   written: List<ModelJumper>? = none,
+  // The other orders, each with its name.
+  others: List<(Text, List<ModelJumper>)> = [],
+  // The reopened order, while it says something else than the plan's order would.
+  stale_order: Text? = none,
 }
 
 fn Model.some_step(self, edit rng: random.Rng, is_searching: Bool) -> Step {
@@ -105,8 +111,18 @@ fn has_in_order<T: Equal + Copy>(items: [T], wanted: [T]) -> Bool {
   matched == wanted.size
 }
 
+fn Model.reserved_by(self, label: Str) -> Text? {
+  for (name, jumpers) in @others {
+    ends = jumpers.flat_map(jumper => [jumper.first.lower_ascii(), jumper.second.lower_ascii()])
+    if ends.has(label.lower_ascii()) { return name }
+  }
+
+  none
+}
+
 fn Model.can_choose(self, label: Str) -> Bool {
   not @room.port(label).is_lit
+    and @reserved_by(label) is none
     and label != @first
     and not @jumpers.any(jumper => label == jumper.first or label == jumper.second)
 }
@@ -142,6 +158,7 @@ fn Model.warning(self) -> Text? {
 
   label = try pointed_at.first()
   if @room.port(label).is_lit { return "{label} is already lit." }
+  if @reserved_by(label) is some(name) { return "{label} is reserved by {name}." }
   if label == @first { "{label} is the first end." } else { "{label} is already in the plan." }
 }
 
@@ -166,7 +183,7 @@ fn Model.take_step(edit self, step: Step, is_searching: Bool, selected: Str, is_
     }
     :escape => if @typed.is_empty() { @first = none } else { @typed = "" }
     :undo => _ = @jumpers.pop()
-    :write => @written = @jumpers
+    :write => (@written, @stale_order) = (@jumpers, none)
   }
 }
 
@@ -230,7 +247,8 @@ fn notice(frame: Frame) -> Text { frame.text().lines()[screen_size.1 - 2] }
 
 fn Model.expect_plan(self, frame: Frame) {
   expect frame.text().contains("Plan: {@jumpers.size} jumper")
-  expect frame.text().contains(", not written") == (@jumpers != (@written else []))
+  expect frame.text().contains(", not written")
+    == (@stale_order is not none or @jumpers != (@written else []))
 
   shown = pane(frame, 2).map(line => cells(line).join(", ")).filter(line => not line.is_empty())
   rows = @jumpers.map(jumper => "{jumper.first} to {jumper.second}, {model_mm(jumper.length_mm)}")
@@ -240,6 +258,11 @@ fn Model.expect_plan(self, frame: Frame) {
 
 fn Model.expect_file(self) {
   saved = Fs.files.get("order.txt")
+  if @stale_order is some(order) {
+    expect saved == order.bytes
+    return
+  }
+
   expect (saved is none) == (@written is none)
   if saved is some(order) and @written is some(jumpers) {
     @room.expect_order(order.utf8_lossy(), jumpers)
@@ -262,8 +285,8 @@ fn Desk.draw(edit self) -> Frame {
 fn Desk.is_searching(self) -> Bool { @session.focused_name() != "plan" }
 
 // Checks the screen and the file after every step, and returns the steps.
-fn play(edit model: Model, seed: u64, is_aimed: Bool = false) -> List<Step> {
-  var desk = Desk.new(model.room), rng = random.new(seed), steps = List<Step>()
+fn play(edit model: Model, take desk: Desk, seed: u64, is_aimed: Bool = false) -> List<Step> {
+  var rng = random.new(seed), steps = List<Step>()
   var frame = desk.draw()
   for _ in 0..60 {
     step = if is_aimed {
@@ -312,7 +335,7 @@ test "Enter takes the row that's selected, and the jumper that's shown is accept
   run_as_written()
   set_time_limit(120s)
   var model = Model { room: ModelRoom.new(seed) }
-  steps = play(edit model, seed)
+  steps = play(edit model, Desk.new(model.room), seed)
 
   // Keys that arrive together, as on a slow link, do the same.
   _ = Fs.files.swap_remove("order.txt")
@@ -332,5 +355,117 @@ test "the top row is a port that the text points at, or else Enter is refused" (
   run_as_written()
   set_time_limit(120s)
   var model = Model { room: ModelRoom.new(seed) }
-  _ = play(edit model, seed, is_aimed: true)
+  _ = play(edit model, Desk.new(model.room), seed, is_aimed: true)
+}
+
+// Returns the order that a session writes after accepting these jumpers.
+fn order_with(room: ModelRoom, jumpers: [ModelJumper]) -> Text {
+  var app = App.new(plan_file.parse(room.plan_text), "scratch.txt")
+  for jumper in jumpers {
+    for label in [copy jumper.first, copy jumper.second] {
+      app.search(label)
+      app.choose_selected()
+    }
+
+    app.accept()
+  }
+
+  app.write_order()
+  order = (Fs.files.swap_remove("scratch.txt") else panic("it wasn't written")).utf8_lossy()
+  room.expect_order(order, jumpers)
+  order
+}
+
+// Returns what becomes of a jumper today, or else how the reason for dropping it begins.
+fn Model.work_out(self, was: ModelJumper) -> (ModelJumper?, Text) {
+  var ends = List<Text>()
+  for label in [copy was.first, copy was.second] {
+    port = @room.ports.first_where(
+      each_port => each_port.label.lower_ascii() == label.lower_ascii()
+    ) else return (none, "{label} is no longer in the room.")
+    if port.is_lit { return (none, "{port.label} is lit.") }
+    if @reserved_by(label) is some(name) { return (none, "{port.label} is reserved by {name}.") }
+    ends.push(port.label)
+  }
+
+  (@room.jumper(ends[0], ends[1]), "")
+}
+
+fn route_in(order: Str, at: Size) -> Text { cells(order.lines()[4 + at])[5] }
+
+// Checks the list's rows against the order that was found, and the one that today's plan gives.
+fn Model.expect_changes(self, rows: [Text], jumpers: [ModelJumper], found: Str, today: Str) {
+  var expected = List<Text>(), kept = 0
+  for at, was in jumpers {
+    var details = List<Text>()
+    (outcome, reason) = @work_out(was)
+    if outcome is some(now) {
+      if now.length_mm != was.length_mm {
+        details.push("Jumper: was {model_mm(was.length_mm)}, now {model_mm(now.length_mm)}")
+      }
+
+      if now.path_mm != was.path_mm {
+        details.push("Tray path: was {model_mm(was.path_mm)}, now {model_mm(now.path_mm)}")
+      }
+
+      (old_route, new_route) = (route_in(found, at), route_in(today, kept))
+      if old_route != new_route {
+        details.extend(["Old route: {old_route}", "New route: {new_route}"])
+      }
+
+      kept += 1
+    } else {
+      details.push("Dropped: {reason}")
+    }
+
+    if not details.is_empty() {
+      expected += ["{at + 1}. {was.first} to {was.second}"] + details
+    }
+  }
+
+  // The model doesn't say why a pair is refused.
+  expect expected == rows.map(row => {
+    is_refusal = row.starts_with("Dropped: it needs ") or row.starts_with("Dropped: no tray route")
+    if is_refusal { "Dropped: " } else { copy row }
+  })
+}
+
+test "a reopened order's jumpers are each kept or listed, and then the session is like any other" (
+  seed: u64,
+) {
+  run_as_written()
+  set_time_limit(120s)
+  var rng = random.new(seed)
+  earlier = ModelRoom.new(seed)
+  jumpers = earlier.some_jumpers(edit rng, 5)
+  found = order_with(earlier, jumpers)
+  others =
+    List.filled_by(rng.below(3), at => ("day{at}.txt", earlier.some_jumpers(edit rng, 1 + at)))
+
+  var model = Model { room: earlier.some_days_later(edit rng), others }
+  model.jumpers = jumpers.filter_map(was => model.work_out(was).0)
+  today = order_with(model.room, model.jumpers)
+  if today == found { model.written = model.jumpers } else { model.stale_order = found }
+
+  var other_orders = List<OtherOrder>()
+  for (name, reserved) in others {
+    other_orders.push(OtherOrder { name, order: order_reader.parse(order_with(earlier, reserved)) })
+  }
+
+  Fs.files["order.txt"] = copy found.bytes
+  room = plan_file.parse(model.room.plan_text)
+  app = App.reopen(room, "order.txt", order_reader.parse(found), other_orders)
+
+  // This screen is tall enough for the whole list.
+  var desk = Desk { app, session: ui.Session.new((100, 40)) }
+  frame = desk.draw()
+  is_listing = not frame.text().contains("First end")
+  rows = if is_listing { pane(frame, 0).filter(row => not row.is_empty()) } else { [] }
+  expect is_listing == not rows.is_empty()
+  model.expect_changes(rows, jumpers, found, today)
+
+  if is_listing { desk.session.send_keys("\r") }
+  desk.session.resize(screen_size)
+  model.expect_plan(desk.draw())
+  _ = play(edit model, desk, seed, is_aimed: rng.below(2) == 0)
 }
