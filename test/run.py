@@ -10,7 +10,7 @@ import subprocess
 import termios
 
 RACKS, PANELS, PORTS = range(1, 201), range(1, 11), range(1, 49)
-WRITE, QUIT, REDRAW = b"\x13", b"\x11", b"\x0c"
+WRITE, QUIT, REDRAW, UNDO, END = b"\x13", b"\x11", b"\x0c", b"\x1a", b"\x1b[F"
 
 with open("room.json", "w") as file:
     json.dump({
@@ -30,45 +30,94 @@ with open("room.json", "w") as file:
         ],
     }, file)
 
-keyboard, terminal = pty.openpty()
-fcntl.ioctl(terminal, termios.TIOCSWINSZ, struct.pack("4H", 24, 80, 0, 0))
-program = subprocess.Popen([os.environ["PROGRAM"], "room.json", "order.txt"], stdin=terminal, stdout=terminal)
-os.close(terminal)
+
+class Console:
+    def __init__(self, *arguments):
+        self.keyboard, terminal = pty.openpty()
+        fcntl.ioctl(terminal, termios.TIOCSWINSZ, struct.pack("4H", 24, 80, 0, 0))
+        self.program = subprocess.Popen([os.environ["PROGRAM"], *arguments], stdin=terminal, stdout=terminal)
+        os.close(terminal)
+
+    def __enter__(self):
+        return self
+
+    def __exit__(self, *_):
+        self.program.kill()
+
+    def read(self):
+        assert select.select([self.keyboard], [], [], 30)[0], "the program has stopped drawing"
+        try:
+            return os.read(self.keyboard, 65536)
+        except OSError:
+            return b""  # On Linux, this is how a read says that the program has closed the terminal.
+
+    def press(self, keys, expected):
+        # The program sends only the cells that change, so without a redraw a text may come in pieces.
+        os.write(self.keyboard, keys + REDRAW)
+        drawn = b""
+        while expected not in drawn:
+            more = self.read()
+            assert more, f"the program ended without showing {expected}"
+            drawn += more
+
+    def quit(self):
+        os.write(self.keyboard, QUIT)
+        while self.read():
+            pass
+        assert self.program.wait() == 0
 
 
-def read():
-    assert select.select([keyboard], [], [], 30)[0], "the program has stopped drawing"
-    try:
-        return os.read(keyboard, 65536)
-    except OSError:
-        return b""  # On Linux, this is how a read says that the program has closed the terminal.
-
-
-def press(keys, expected):
-    # The program sends only the cells that change, so without a redraw a text may come in pieces.
-    os.write(keyboard, keys + REDRAW)
-    drawn = b""
-    while expected not in drawn:
-        more = read()
-        assert more, f"the program ended without showing {expected}"
-        drawn += more
-
-
-try:
-    press(b"", b"72,000 free ports")
-    press(b"r20 pp1 p4\r", b"Refused: R20-PP1-P4 is already lit.")
-    press(b"\x15r200-pp10-p47\r", b"71,999 free ports")
-    press(b"r1-pp1-p1\r", b"needs 121,100 mm")
-    press(b"\x15r190-pp3-p17\r", b"Add this jumper?")
-    press(b"\r", b"Added R200-PP10-P47 to R190-PP3-P17, 10,000 mm.")
-    press(WRITE, b"Wrote the work order")
-    os.write(keyboard, QUIT)
-    while read():
-        pass
-    assert program.wait() == 0
-finally:
-    program.kill()
+with Console("room.json", "order.txt") as console:
+    console.press(b"", b"72,000 free ports")
+    console.press(b"r20 pp1 p4\r", b"Refused: R20-PP1-P4 is already lit.")
+    console.press(b"\x15r200-pp10-p47\r", b"71,999 free ports")
+    console.press(b"r1-pp1-p1\r", b"needs 121,100 mm")
+    console.press(b"\x15r190-pp3-p17\r", b"Add this jumper?")
+    console.press(b"\r", b"Added R200-PP10-P47 to R190-PP3-P17, 10,000 mm.")
+    console.press(WRITE, b"Wrote the work order")
+    console.quit()
 
 with open("order.txt") as file:
     order = file.read()
 assert "1  R200-PP10-P47  R190-PP3-P17  10,000 mm   7,300 mm  R200 > R199 >" in order, order
+
+# The largest order joins every dark port to the one in the next rack. Its lengths are out of date.
+pairs = [
+    (f"R{rack}-PP{panel}-P{port}", f"R{rack + 1}-PP{panel}-P{port}", f"R{rack} > R{rack + 1}")
+    for rack in RACKS[::2]
+    for panel in PANELS
+    for port in PORTS
+    if port % 4 != 0
+]
+with open("large.txt", "w") as file:
+    file.write("Work order: 36,000 jumpers\nSlack: 300 mm at each end\n\n")
+    file.write("  No.  From           To               Jumper  Tray path  Route\n")
+    for at, (first, second, route) in enumerate(pairs):
+        file.write(f"{at + 1:5}  {first:13}  {second:13}  1,000 mm     400 mm  {route}\n")
+    file.write("\nTake from stock\n36000 x  1,000 mm\n")
+
+with Console("room.json", "new.txt", "order.txt", "./new.txt", "large.txt") as console:
+    console.press(b"", b"First end")
+    console.press(b"\r", b"No free port matches.")
+    console.press(b"r190 pp3 p17\r", b"Refused: R190-PP3-P17 is reserved by order.txt.")
+    console.press(b"\x15r190 pp3 p18\r", b"Refused: R190-PP3-P18 is reserved by large.txt.")
+    console.quit()
+
+with Console("--reopen", "room.json", "large.txt", os.path.abspath("large.txt"), "order.txt") as console:
+    console.press(b"", b"was written: 36,000 jumpers")
+    console.press(END, b"Dropped: R200-PP10-P47 is reserved by order.txt.")
+    console.press(b"\r", b"Plan: 35,998 jumpers, not written")
+    console.press(UNDO, b"Took back R199-PP10-P46 to R200-PP10-P46.")
+    console.press(WRITE, b"Wrote the work order, with 35,997 jumpers.")
+    console.quit()
+
+with Console("room.json", "large.txt", "--reopen") as console:
+    console.press(b"", b"Plan: 35,997 jumpers")
+    with open("large.txt", "a") as file:
+        file.write("Done up to 2\n")
+    console.press(WRITE, b"Not written: someone else")
+
+with open("large.txt") as file:
+    assert file.read().endswith("Done up to 2\n")
+with open("order.txt") as file:
+    assert file.read() == order
