@@ -6,7 +6,7 @@ import ./order_reader { has_no_port_twice }
 import ./other_orders { OtherOrder, reservations }
 import ./picker { Picker }
 import ./plan { Plan }
-import ./reopening { Change, carry_over }
+import ./reopening { Change, carry_over, is_carried_over }
 import ./room { PortId, Room }
 import ./wording { mm, shortfall }
 import ./work_order { WorkOrder }
@@ -26,6 +26,8 @@ pub type App {
 }
   claim every method { identical(@picker.plan.room, old @picker.plan.room) }
   claim every method { identical(@picker.plan.reserved, old @picker.plan.reserved) }
+
+  claim every method except [start_picking] { identical(@unseen_changes, old @unseen_changes) }
 
   // The plan changes only when the technician accepts or undoes a jumper.
   claim every method except [accept, undo] { identical(@picker.plan, old @picker.plan) }
@@ -47,6 +49,14 @@ pub fn App.reopen(
   others: [OtherOrder] = [],
 ) -> App {
   proved require has_no_port_twice(found.entries)
+  spec started = result.picker.plan
+  claim identical(started.room.value, room)
+    and identical(started.reserved.value, reservations(room, others))
+  claim is_carried_over(
+    started.room, started.reserved, found.entries, started.jumpers.values,
+    result.unseen_changes.value,
+  )
+  claim result.has_unwritten_changes() == (work_order.text(started) != found.text())
 
   reserved = reservations(room, others)
   var plan = Plan.new(room, reserved)
