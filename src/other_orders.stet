@@ -1,4 +1,6 @@
 // Work orders that haven't been patched yet, and the ports that they reserve.
+import ./picker { Picker }
+import ./plan { is_safe_to_patch }
 import ./room { PortId, Room }
 import ./work_order { Entry, WorkOrder }
 
@@ -63,4 +65,20 @@ fn reserve(edit reserved: Map<PortId, Text>, room: Room, other: OtherOrder) {
     if room.find(entry.first) is some(port) { _ = reserved.get_or_insert(port, other.name) }
     if room.find(entry.second) is some(port) { _ = reserved.get_or_insert(port, other.name) }
   }
+}
+
+// The technician's side of it: nobody is sent to a port that one of the other orders has.
+pub proof fn sends_nobody_twice(picker: Picker, others: [OtherOrder]) {
+  require identical(picker.plan.reserved.value, reservations(picker.plan.room, others))
+  claim every other in others {
+    every port: PortId {
+      if other.reserves(picker.plan.room, port) {
+        not picker.offered.has(port)
+          and picker.first != port
+          and every planned in picker.plan.jumpers.values { not planned.has_end(port) }
+      }
+    }
+  }
+
+  is_safe_to_patch(picker.plan)
 }

@@ -157,3 +157,37 @@ fn is_change(was: Entry, now: Outcome) -> Bool {
     or today.path_mm != was.path_mm
     or along(today.route) != was.route
 }
+
+// The technician's side of it: a jumper that I'm not told about is in my plan just as the order has
+// it, and is right for today's room. One that I'm told is kept is in my plan too.
+pub proof fn loses_nothing_silently(
+  room: Room,
+  reserved: Map<PortId, Text>,
+  entries: [Entry],
+  jumpers: [Jumper],
+  changes: [Change],
+) {
+  require is_carried_over(room, reserved, entries, jumpers, changes)
+  claim every at, entry in entries {
+    (any change in changes { change.number == at + 1 and change.was == entry })
+      or any kept in jumpers {
+        has_ends(room, entry, kept) and is_as_written(entry, kept) and is_sound(room, kept)
+      }
+  }
+
+  claim every change in changes {
+    if change.now is :kept(today) { jumpers.has(today) }
+  }
+
+  if entries.last() is some(entry) {
+    is_kept = can_keep(room, reserved, entry)
+    is_listed = not is_kept or not is_as_written(entry, jumpers[jumpers.size - 1])
+    loses_nothing_silently(
+      room,
+      reserved,
+      entries[..entries.size - 1],
+      if is_kept { jumpers[..jumpers.size - 1] } else { jumpers },
+      if is_listed { changes[..changes.size - 1] } else { changes },
+    )
+  }
+}
