@@ -5,6 +5,7 @@ import json
 import os
 import pty
 import select
+import shutil
 import struct
 import subprocess
 import termios
@@ -96,26 +97,24 @@ with open("large.txt", "w") as file:
         file.write(f"{at + 1:5}  {first:13}  {second:13}  1,000 mm     400 mm  {route}\n")
     file.write("\nTake from stock\n36000 x  1,000 mm\n")
 
-with Console("room.json", "new.txt", "order.txt", "./new.txt", "large.txt") as console:
-    console.press(b"", b"First end")
-    console.press(b"\r", b"No free port matches.")
-    console.press(b"r190 pp3 p17\r", b"Refused: R190-PP3-P17 is reserved by order.txt.")
-    console.press(b"\x15r190 pp3 p18\r", b"Refused: R190-PP3-P18 is reserved by large.txt.")
-    console.quit()
-
 with Console("--reopen", "room.json", "large.txt", os.path.abspath("large.txt"), "order.txt") as console:
     console.press(b"", b"was written: 36,000 jumpers")
     console.press(END, b"Dropped: R200-PP10-P47 is reserved by order.txt.")
     console.press(b"\r", b"Plan: 35,998 jumpers, not written")
     console.press(UNDO, b"Took back R199-PP10-P46 to R200-PP10-P46.")
     console.press(WRITE, b"Wrote the work order, with 35,997 jumpers.")
-    console.quit()
 
-with Console("room.json", "large.txt", "--reopen") as console:
-    console.press(b"", b"Plan: 35,997 jumpers")
+    shutil.copy("large.txt", "copy.txt")
     with open("large.txt", "a") as file:
         file.write("Done up to 2\n")
     console.press(WRITE, b"Not written: someone else")
+
+# The other ends of the two dropped jumpers are free, and so are both of the one that was undone.
+with Console("room.json", "new.txt", "order.txt", "./new.txt", "copy.txt") as console:
+    console.press(b"", b"4 free ports")
+    console.press(b"r190 pp3 p17\r", b"Refused: R190-PP3-P17 is reserved by order.txt.")
+    console.press(b"\x15r190 pp3 p18\r", b"Refused: R190-PP3-P18 is reserved by copy.txt.")
+    console.quit()
 
 with open("large.txt") as file:
     assert file.read().endswith("Done up to 2\n")
