@@ -2,6 +2,7 @@
 
 ## Open questions
 1. If a reopened order's file is removed or moved away during the session, should Ctrl-S refuse? Today it makes the file again, as it does for an order that the session wrote, since that destroys nothing. But the order may have been moved because it was patched.
+2. Is it all right that a note at the end of a jumper's row, as in `R11 > R12  done`, isn't refused? A tray point may have that very name, and every order has to be read back, so it's taken as part of the route. Reopening lists it as the old route, and Ctrl-S then writes the order without it.
 
 ## Rules that must always hold
 1. I'm never offered a port that is lit, that is in my plan already, or that I've just chosen as the first end.

@@ -1,5 +1,6 @@
 import random
 import system { FakeDisk }
+import ./order_reader
 import ./other_orders { OtherOrder }
 import ./plan_file
 import ./sample { example_text, monday, monday_text, other_order }
@@ -164,4 +165,11 @@ test "a reopened order that another program has added to is left alone, and the 
   Fs.files["mon.txt"].extend("Done up to 2\n")
   expect desk.press("\x13").contains("Not written: someone else")
   expect Fs.files["mon.txt"] == "{monday_text}Done up to 2\n"
+}
+
+test "a note at the end of a row can't be told from a route, so it's listed as the old route" {
+  found = order_reader.parse(monday_text.replace("R11 > R12", "R11 > R12  done"))
+  var desk = Desk.new(example_text(), found)
+  expect listed(desk.press(""))
+    == ["3. R11-PP1-P3 to R12-PP1-P5", "Old route: R11 > R12  done", "New route: R11 > R12"]
 }
