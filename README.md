@@ -1,6 +1,6 @@
 # Jumper Picker Console
 
-A full-screen picker for patching fiber. Type fragments of a port's label to choose each end of a jumper, and it names the shortest stock jumper that reaches along the trays. Ports that are lit or already planned aren't offered.
+A full-screen picker for patching fiber. Type fragments of a port's label to choose each end of a jumper, and it names the shortest stock jumper that reaches along the trays. Ports that are lit, already planned or reserved by another work order aren't offered.
 
     stet build
     tmp/main examples/room.json order.txt
@@ -22,7 +22,22 @@ While you choose the second end, the first end's label is in the list's title, o
 
 While a proposal or the question about quitting is open, only the keys that it lists work, and Ctrl-C.
 
-The work order's file mustn't exist yet, and its folder has to be one that you can write to. If the session ends with changes that aren't written, the order is printed on the terminal instead. If the terminal itself closes, as when a remote connection drops, those changes are lost.
+The work order's file mustn't exist yet, unless you reopen it, and its folder has to be one that you can write to. If the session ends with changes that aren't written, the order is printed on the terminal instead. If the terminal itself closes, as when a remote connection drops, those changes are lost.
+
+## From one day to the next
+The command line is `PLAN ORDER [OTHER ...]`, with the option `--reopen`. This adds to Monday's order, and plans around all the others in its folder:
+
+    tmp/main room.json orders/mon.txt orders/*.txt --reopen
+
+**With `--reopen`,** your plan starts with ORDER's jumpers, and they're like any that you accepted. Each is worked out afresh from today's plan file. It's dropped if an end has left the room, is lit or is reserved, or if the pair would now be refused. Otherwise it gets today's route, and the shortest stock jumper that reaches today.
+
+If any jumper is dropped, or has a new length, tray path or route, the screen first lists those. Up, Down, Page Up and Page Down scroll the list, Enter goes on to picking, and Ctrl-Q quits. The file stays as it is until you write. That replaces it with the whole plan, and is refused if someone has changed it since you opened it.
+
+**Each OTHER** is a work order that hasn't been patched yet. Both ends of its jumpers are reserved, so they aren't offered, and typing one tells you which order has it. ORDER itself is skipped among them.
+
+**Orders that you don't name reserve nothing.** The OTHERs are read once, at the start, so a jumper that someone adds to one later isn't seen either. Either way, two orders can still send people to the same port.
+
+The console won't start if a reopened ORDER or an OTHER is missing, can't be read or isn't a whole work order, as when it's cut short, has a note added or has a port twice. But a note at the end of a jumper's row can't be told from a tray point's name, so it's read as part of the route.
 
 ## Typing a port that's taken
 Typed text *points at* certain ports, whether they can be offered or not. Of these three tests, which ignore case, the first that any port of the room passes decides which:
@@ -52,22 +67,27 @@ Every field is required, and lengths are whole millimetres. A port's label is it
 The tray path is both drops and the shortest route along the trays. A jumper has to cover that, and `slack_mm` at each end. So R11-PP1-P2 to R12-PP3-P17 needs 400 + 600 + 650 + 2 × 300 = 2,250 mm, and gets a jumper of 3,000.
 
 ## What's proved
-For any plan file that's accepted, and any choosing, accepting and undoing:
+For any plan file that's accepted, any work orders that are read, and any choosing, accepting and undoing:
 - **The room is the plan file's.** It has the file's trays, stock, slack and ports, and no others. Each port has its own panel's drop and tray point, and is lit just when that panel says so. No two ports share a label, and the session never changes the room.
-- **No port is offered that is lit, in the plan or the first end.** Every other port that the search finds is offered.
+- **No port is offered that is lit, reserved, in the plan or the first end.** Every other port that the search finds is offered.
+- **A port is reserved just when one of the other orders has its label,** and is put down to the first that does. It's then in no jumper of the plan. Getting from the command line to those orders is only tested.
 - **If the text points at a port that can be offered, the top row is one that it points at.** If it points only at ports that can't be, the first of them in the plan file is the one picked out for the warning. A whole label points at just its own port. Which ports other text points at is only tested.
 - **A jumper's route is real, and none is shorter.** It follows the file's trays from one end's tray point to the other's, and its length is their sum.
 - **Every proposed or planned jumper is the shortest in stock that covers** that route, both drops and the slack at both ends. A pair is refused just when no stock length would reach along any route.
 - **Every jumper joins two different ports** of the room, neither of them lit, and no port is in two jumpers.
 - **Choosing takes the port at the selected position,** unless there's none, the pair is refused, or the selection is on the top row and the typed text points only at ports that aren't offered.
 - **Accepting adds the proposed jumper** to the end of the plan. Undo removes the last one and no other, and frees its ports. Nothing else changes the plan.
+- **A reopened plan starts with just the order's jumpers that can be kept,** in order, with their From and To. The list of changes has just those that are dropped or have a new length, tray path or route, each with its number. An end that it calls gone, lit or reserved is so, and a pair that it calls refused can't be joined. Drawing that list is only tested.
+- **A reopened plan starts as not written just when** its work order would differ from the order that was read.
 - **The work order's rows are the plan's jumpers,** one each and in order, with their own labels, lengths and routes. Its stock list has each length that's used once, with the number of jumpers of that length.
 - **A write saves the current plan's order,** and the session counts it as written just when the save has succeeded. From then on, a plan with any other jumpers counts as unwritten. Nothing else in the program changes a file.
 
 These proofs rely on the claims of Stet's libraries, including its JSON reader and its graph search. They're about calls that return, so they don't rule out a panic or a hang. They stop short of the screen, the layout of the work order and the disk.
 
 ## What's checked at run time
-Each write first reads the work order's file, and is refused unless that's missing or holds an order that this session has written or tried to write. It's proved that no write skips this check. A missing file is made only if its name is still free. Sessions take turns, but if another program, such as an editor, saves over the session's order in the instant between the check and the next write, its change is lost.
+Each write first reads the work order's file, and is refused unless that's missing or holds the order that this session reopened, or one that it has written or tried to write. It's proved that no write skips this check. A missing file is made only if its name is still free. Sessions take turns, but if another program, such as an editor, saves over the session's order in the instant between the check and the next write, its change is lost.
+
+Each work order that's read is laid out again, and is refused unless that gives exactly the same text and no port is in it twice. It's proved that no text is accepted without passing both checks.
 
 ## What's only tested
 - That a valid plan file is accepted, and that a malformed one is refused. Clashing labels and stray lit ports are tried on generated files.
@@ -76,6 +96,8 @@ Each write first reads the work order's file, and is refused unless that's missi
 - The screen and its keys: that the row drawn as selected is the port that Enter takes, and that the jumper shown is the one accepted and written. Generated sessions in generated rooms are compared with a plain model after every step, and then replayed with all their keys sent at once. Quitting is tried on fixed sessions.
 - Showing the first end, with generated labels on terminals of many sizes.
 - Laying out the work order's heading and tables as text, which is read back in generated rooms.
-- Saving it: with a failing disk, a power cut, two sessions at once, and another program that makes the file first.
-- Starting and stopping: opening the files that the command line names, refusing a work order that couldn't be made, the exit codes, and printing a plan that wasn't written.
-- The built program, on a terminal, in a room of 96,000 ports.
+- That every work order can be read back, with generated names that have runs of spaces, wide or invisible letters, or text that looks like a length.
+- The list after reopening: its words and values, against a plain model in generated rooms that have changed, and that all of a long one can be read at 80 by 24.
+- Saving the work order: with a failing disk, a power cut, two sessions at once, and another program that makes the file first.
+- Starting and stopping: opening the files that the command line names, skipping ORDER among the OTHERs, refusing a work order that couldn't be read or written, the exit codes, and printing a plan that wasn't written.
+- The built program, on a terminal, in a room of 96,000 ports, with an order of 36,000 jumpers.
