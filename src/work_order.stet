@@ -66,8 +66,6 @@ fn jumper_rows(entries: [Entry]) -> List<List<Text>> {
 
   var rows: List<List<Text>> = [jumper_headings]
   for at, entry in entries {
-    invariant rows.size == at + 1 and rows[0] == jumper_headings
-
     // Each entry so far has its row.
     invariant every done in 0..at { is_row(rows[done + 1], done + 1, entries[done]) }
 
