@@ -84,6 +84,9 @@ fn offers(plan: Plan, first: PortId?, typed: Str) -> (List<PortId>, PortId?) {
 }
 
 fn available(plan: Plan, first: PortId?, ports: [PortId]) -> List<PortId> {
+  claim every port in result { ports.has(port) and plan.is_free(port) and port != first }
+  claim every port in ports { result.has(port) or not plan.is_free(port) or port == first }
+
   ports.filter(port => plan.is_free(port) and port != first)
 }
 
