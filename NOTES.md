@@ -1,21 +1,22 @@
 # Notes
 
 ## Open questions
-1. If a reopened order's file is removed or moved away during the session, should Ctrl-S refuse? Today it makes the file again, as it does for an order that the session wrote, since that destroys nothing. But the order may have been moved because it was patched.
-2. Is it all right that a note at the end of a jumper's row, as in `R11 > R12  done`, isn't refused? A tray point may have that very name, and every order has to be read back, so it's taken as part of the route. Reopening lists it as the old route, and Ctrl-S then writes the order without it.
+1. Should Ctrl-R pass over a jumper whose port I've since used in another? It can't go back, by rule 4. Today Ctrl-R says so and doesn't forget it, so the ones that were taken out before it can't be reached, and have to be typed again. Taking the new jumper out doesn't help, since that one is then the first to go back.
 
 ## Rules that must always hold
 1. I'm never offered a port that is lit, that is in my plan already, or that I've just chosen as the first end.
 2. A jumper is never too short: it covers the tray path and the slack at both ends.
 3. I'm given the shortest stock jumper that reaches, and a pair is refused only if none does.
 4. No port is in two jumpers of my plan.
-5. Undo takes back my last jumper and no other, and its ports are free again.
+5. Undo takes back my plan's last row and no other, and its ports are free again.
 6. The work order has exactly the jumpers of my plan. Writing never destroys a file, other than an order that this session wrote or reopened and that nobody has changed since.
 7. If what I type points only at ports that I can't have, I'm told why, and Enter on the top row takes no port. README.md says which ports text points at.
 8. If it points at a port that I can have, the top row is a port that it points at.
 9. A port that's reserved by another order is never offered, and is in no jumper of my plan.
 10. Reopening loses nothing silently: each of the order's jumpers is in my plan, in order and right for today's room, or I'm shown why it isn't.
 11. Every work order that the console writes can be read back, whatever its labels.
+12. Taking out or putting back a jumper changes no other jumper, and the others keep their order, on the screen and in the work order.
+13. A jumper that's put back has the From, To, length and route that it had.
 
 ## Other rules
 - The ports that the text points at are listed first. Next come those that have the typed fragments in order, led by those that have each typed number whole, so `pp1 2` finds PP1-P2 or PP01-P02 before PP12. With nothing typed, ports are in the plan file's order.
@@ -27,11 +28,14 @@
 - Stock doesn't run out.
 - The plan file is read once, at the start, and is never changed. A work order doesn't light its ports, so a session that doesn't name that order offers them until someone marks them as lit.
 - A refused pair, or an undo, leaves the first end chosen.
+- Ctrl-R is refused while an end of its jumper is in another jumper or is the first end. The screen names the From if that's in the way, or else the To. The jumper stays the next to be put back.
+- Ctrl-R doesn't bring back a jumper that reopening dropped, or a proposal that was declined.
+- Taking out or putting back a jumper returns the selection to the top row. If the key is refused, the selection stays where it is.
 - A plan file is refused if it has an unknown or repeated field, two labels that differ at most in case, a lit port that its panel doesn't have, or a name that is empty, is unprintable, has an invisible character such as a zero-width space or joiner, or has a space at either end.
 - The names of tray points, and those in `lit`, have to match exactly, including their case. A panel's tray point needn't be on any tray, and then it reaches only the panels at that same point.
 - A length in the plan file is at most 4,294,967,295 mm. The slack and a drop may be 0, but a tray or a stock length may not.
 - The work order is written only when the technician asks, even if the terminal closes. Quitting doesn't check that it's still there.
-- Each write replaces the order that the session reopened or last wrote with the whole plan, numbered from 1. It's refused if someone else has made or changed that file meanwhile.
+- Each write replaces the order that the session reopened or last wrote with the whole plan, numbered from 1. It's refused if someone else has made or changed that file meanwhile. If the file has been removed, it's made again.
 - A file is a whole work order only if it's exactly what the console would write for its rows and its slack, and no two of its labels differ at most in case. So one whose spacing or line endings were changed is refused.
 - An OTHER's labels are matched in any case too. Its ports are reserved even if its jumpers would be dropped today.
 - ORDER is skipped among the OTHERs even if it doesn't exist yet. A link to it is skipped too, but one that leads to no file is refused as missing.
