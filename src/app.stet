@@ -33,8 +33,7 @@ pub type App {
   claim every method except [accept, undo] { identical(@picker.plan, old @picker.plan) }
 
 pub fn App.new(take room: Room, order_path: Path, others: [OtherOrder] = []) -> App {
-  claim identical(result.picker.plan.room.value, room)
-    and result.picker.plan.jumpers.values.is_empty()
+  claim identical(result.picker.plan.room.value, room) and result.picker.plan.jumpers.is_empty()
   claim identical(result.picker.plan.reserved.value, reservations(room, others))
 
   reserved = reservations(room, others)
@@ -53,8 +52,7 @@ pub fn App.reopen(
   claim identical(started.room.value, room)
     and identical(started.reserved.value, reservations(room, others))
   claim is_carried_over(
-    started.room, started.reserved, found.entries, started.jumpers.values,
-    result.unseen_changes.value,
+    started.room, started.reserved, found.entries, started.jumpers, result.unseen_changes.value,
   )
   claim result.has_unwritten_changes() == (work_order.text(started) != found.text())
 
@@ -150,7 +148,7 @@ fn explain(refusal: Refusal, room: Room) -> Text {
 pub fn App.accept(edit self) {
   require @picker.proposal is not none
   claim old @picker.proposal is some(proposed)
-    and @picker.plan.jumpers.values == old @picker.plan.jumpers.values + [proposed]
+    and @picker.plan.jumpers == old @picker.plan.jumpers + [proposed]
 
   proposal = @picker.proposal else panic("there's a proposal")
   @picker.accept()
@@ -164,8 +162,8 @@ pub fn App.go_back(edit self) {
 }
 
 pub fn App.undo(edit self) {
-  spec before = old @picker.plan.jumpers.values
-  claim @picker.plan.jumpers.values == before[..max(before.size - 1, 0)]
+  spec before = old @picker.plan.jumpers
+  claim @picker.plan.jumpers == before[..max(before.size - 1, 0)]
 
   undone = @picker.undo() else {
     @notice = :problem("There's no jumper to undo.")
@@ -192,7 +190,7 @@ pub fn App.write_order(edit self) {
     return
   }
 
-  @notice = :done("Wrote the work order, with {@picker.plan.jumpers.size().with_noun("jumper")}.")
+  @notice = :done("Wrote the work order, with {@picker.plan.jumpers.size.with_noun("jumper")}.")
 }
 
 // When the offered ports change, the selection returns to the best match.

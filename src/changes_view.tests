@@ -105,7 +105,7 @@ test "at the list, no other key changes anything, and Ctrl-Q quits without askin
   var desk = Desk.new(with_slack(400))
   before = desk.press("")
   expect desk.press(each("\x13", "\x1a", "\x1b", "\t", "r12 ", "w")) == before
-  expect desk.app.picker.plan.jumpers.size() == 3 and not desk.session.has_quit()
+  expect desk.app.picker.plan.jumpers.size == 3 and not desk.session.has_quit()
 
   _ = desk.press("\x11")
   expect desk.session.has_quit() and Fs.files["mon.txt"] == monday_text

@@ -46,20 +46,20 @@ pub fn OrderFile.reopened(path: Path, found: WorkOrder, plan: Plan) -> OrderFile
   claim result.path == path and result.own_texts == [found.text()]
   claim result.is_current(plan) == (work_order.text(plan) == found.text())
   claim every other: Plan {
-    if result.is_current(other) { other.jumpers.values == plan.jumpers.values }
+    if result.is_current(other) { other.jumpers == plan.jumpers }
   }
 
   text = found.text()
   OrderFile {
     path,
-    written: if work_order.text(plan) == text { plan.jumpers.values } else { none },
+    written: if work_order.text(plan) == text { plan.jumpers } else { none },
     own_texts: [text],
   }
 }
 
 // Whether the file lists this plan's jumpers. A plan that starts empty needs no file.
 pub fn OrderFile.is_current(self, plan: Plan) -> Bool {
-  @written is some(jumpers) and jumpers == plan.jumpers.values
+  @written is some(jumpers) and jumpers == plan.jumpers
 }
 
 pub fn OrderFile.write(edit self, plan: Plan) {
@@ -67,7 +67,7 @@ pub fn OrderFile.write(edit self, plan: Plan) {
 
   // A plan with any other jumpers counts as unwritten, so quitting can't drop it without asking.
   claim every other: Plan {
-    if @is_current(other) { other.jumpers.values == plan.jumpers.values }
+    if @is_current(other) { other.jumpers == plan.jumpers }
   }
 
   claim if succeeds { @own_texts == [work_order.text(plan)] } else { @written is none }
@@ -102,5 +102,5 @@ pub fn OrderFile.write(edit self, plan: Plan) {
     }
   }
 
-  (@written, @own_texts) = (plan.jumpers.values, [text])
+  (@written, @own_texts) = (plan.jumpers, [text])
 }

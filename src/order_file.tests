@@ -90,7 +90,7 @@ fn yesterdays_order() -> WorkOrder {
 test "a reopened order is current just when the plan's order is the same, and can be replaced" {
   plan = each(long_plan(), short_plan(), plan_with([]))
   var order = OrderFile.reopened("order.txt", yesterdays_order(), plan)
-  expect order.is_current(plan) == (plan.jumpers.size() == 2) and lists(long_plan())
+  expect order.is_current(plan) == (plan.jumpers.size == 2) and lists(long_plan())
 
   order.write(short_plan())
   expect lists(short_plan()) and order.is_current(short_plan())

@@ -1,6 +1,5 @@
 // Work orders that haven't been patched yet, and the ports that they reserve.
 import ./picker { Picker }
-import ./plan { is_safe_to_patch }
 import ./room { PortId, Room }
 import ./work_order { Entry, WorkOrder }
 
@@ -75,10 +74,8 @@ pub proof fn sends_nobody_twice(picker: Picker, others: [OtherOrder]) {
       if other.reserves(picker.plan.room, port) {
         not picker.offered.has(port)
           and picker.first != port
-          and every planned in picker.plan.jumpers.values { not planned.has_end(port) }
+          and every planned in picker.plan.jumpers { not planned.has_end(port) }
       }
     }
   }
-
-  is_safe_to_patch(picker.plan)
 }

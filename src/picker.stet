@@ -136,8 +136,7 @@ pub fn Picker.choose(edit self, position: Size) {
 // Adds the proposed jumper to the plan, and starts on the next.
 pub fn Picker.accept(edit self) {
   require @proposal is not none
-  claim old @proposal is some(accepted)
-    and @plan.jumpers.values == old @plan.jumpers.values + [accepted]
+  claim old @proposal is some(accepted) and @plan.jumpers == old @plan.jumpers + [accepted]
 
   @plan.accept(@proposal else panic("there's a proposal"))
   (@first, @proposal, @typed) = (none, none, "")
@@ -161,8 +160,8 @@ pub fn Picker.go_back(edit self) {
 // Takes back the plan's last jumper, and leaves the one that's being picked as it is.
 pub fn Picker.undo(edit self) -> Jumper? {
   claim match result {
-    none => (old @plan.jumpers.values).is_empty() and @plan.jumpers.values.is_empty()
-    some(undone) => old @plan.jumpers.values == @plan.jumpers.values + [undone]
+    none => (old @plan.jumpers).is_empty() and @plan.jumpers.is_empty()
+    some(undone) => old @plan.jumpers == @plan.jumpers + [undone]
   }
 
   undone = @plan.undo()

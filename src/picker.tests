@@ -97,7 +97,7 @@ test "a session agrees with a plain model" (steps: List<Step>) {
     }
 
     expect picker.offered_labels() == model.offered_labels()
-    expect model.jumpers == picker.plan.jumpers.values.map(planned => {
+    expect model.jumpers == picker.plan.jumpers.map(planned => {
       (picker.label(planned.first), picker.label(planned.second), Int(planned.length_mm))
     })
   }

@@ -21,17 +21,17 @@ pub data Change { number: Int, was: Entry, now: Outcome }
 // Adds the jumpers that can be kept to an empty plan, and returns what the technician has to be
 // told.
 pub fn carry_over(edit plan: Plan, entries: [Entry]) -> List<Change> {
-  proved require plan.jumpers.values.is_empty() and has_no_port_twice(entries)
+  proved require plan.jumpers.is_empty() and has_no_port_twice(entries)
   claim identical(plan.room, old plan.room) and identical(plan.reserved, old plan.reserved)
-  claim is_carried_over(plan.room, plan.reserved, entries, plan.jumpers.values, result)
+  claim is_carried_over(plan.room, plan.reserved, entries, plan.jumpers, result)
 
   var changes = List<Change>()
   for at, entry in entries {
     invariant identical(plan.room, old plan.room) and identical(plan.reserved, old plan.reserved)
-    invariant is_carried_over(plan.room, plan.reserved, entries[..at], plan.jumpers.values, changes)
+    invariant is_carried_over(plan.room, plan.reserved, entries[..at], plan.jumpers, changes)
 
     // The order has no port twice, so this entry's ports can't be in the plan yet.
-    invariant every kept in plan.jumpers.values {
+    invariant every kept in plan.jumpers {
       any done in 0..at { has_ends(plan.room, entries[done], kept) }
     }
 

@@ -12,7 +12,7 @@ fn reopen(room_text: Str, others: [OtherOrder] = []) -> (Plan, List<Change>) {
 }
 
 fn first_ends(plan: Plan) -> List<Text> {
-  plan.jumpers.values.map(kept => copy plan.room.label(kept.first))
+  plan.jumpers.map(kept => copy plan.room.label(kept.first))
 }
 
 fn numbers(changes: [Change]) -> List<Int> { changes.map(change => change.number) }
@@ -34,14 +34,13 @@ test "a jumper gets the shortest stock length that reaches today, whether longer
     ("5000, 7000", "5000, 5850, 7000", [5850, 5000, 2000], "[1]"),
   )
   (plan, changes) = reopen(example_text().replace(was, now))
-  expect plan.jumpers.values.map(kept => Int(kept.length_mm)) == lengths_mm
+  expect plan.jumpers.map(kept => Int(kept.length_mm)) == lengths_mm
   expect "{numbers(changes)}" == changed
 }
 
 test "a new tray path or a new route is a change by itself" {
   (plan, changes) = reopen(example_text().replace(`"drop_mm": 650`, `"drop_mm": 651`))
-  expect changes
-    == [Change { number: 1, was: monday().entries[0], now: :kept(plan.jumpers.values[0]) }]
+  expect changes == [Change { number: 1, was: monday().entries[0], now: :kept(plan.jumpers[0]) }]
   expect numbers(reopen(example_text().replace("East", "Ost")).1) == [1, 2]
 }
 

@@ -111,7 +111,7 @@ fn ports_panel(edit app: App, title: Str, columns: Size) {
 }
 
 fn plan_panel(app: App) {
-  jumpers = app.picker.plan.jumpers.values[..]
+  jumpers = app.picker.plan.jumpers[..]
   status = if app.has_unwritten_changes() { ", not written" } else { "" }
   title = "Plan: {jumpers.size.with_noun("jumper")}{status}"
   ui.panel(title, width: :fill, padding: (1, 0), () => {

@@ -177,7 +177,7 @@ test "no keys or clicks move the selection off the list" (choices: List<u8>) {
 test "a screen of any size can be drawn" (columns: u8, rows: u8) {
   var desk = Desk.new((Int(columns), Int(rows)))
   _ = desk.press("{pair}\r\r\r")
-  expect desk.app.picker.proposal is not none and desk.app.picker.plan.jumpers.size() == 1
+  expect desk.app.picker.proposal is not none and desk.app.picker.plan.jumpers.size == 1
 }
 
 test "a label that's wider than the list is shown whole, so that two ports never look alike" {

@@ -21,10 +21,10 @@ pub fn text(plan: Plan) -> Text {
 
 // There's an entry for each of the plan's jumpers, in order, and no other.
 fn WorkOrder.of(plan: Plan) -> WorkOrder {
-  claim result.slack_mm == plan.room.slack_mm and result.entries.size == plan.jumpers.size()
-  claim every at, jumper in plan.jumpers.values { result.entries[at].describes(plan.room, jumper) }
+  claim result.slack_mm == plan.room.slack_mm and result.entries.size == plan.jumpers.size
+  claim every at, jumper in plan.jumpers { result.entries[at].describes(plan.room, jumper) }
 
-  entries = plan.jumpers.values.map(jumper => Entry {
+  entries = plan.jumpers.map(jumper => Entry {
     first: plan.room.label(jumper.first),
     second: plan.room.label(jumper.second),
     length_mm: jumper.length_mm,
