@@ -22,6 +22,7 @@
 - The ports that the text points at are listed first. Next come those that have the typed fragments in order, led by those that have each typed number whole, so `pp1 2` finds PP1-P2 or PP01-P02 before PP12. With nothing typed, ports are in the plan file's order.
 - A label that's wider than the list wraps onto more rows, and is never cut short there.
 - A long first end's label wraps across the whole terminal, but always leaves the list a row for one port. If that leaves it no row, the list's title has as much of its end as fits.
+- The help wraps. On a terminal that's too low for it, it's cut short so that the list keeps a row for one port.
 - A whole label, or all of its parts, is compared as two labels are: accents count, and ß is the same as SS. A free port that's spelled out that way is listed even if matching letter by letter would miss it.
 - Labels that only look alike are different ports, as with a Latin P and a Cyrillic one, or a space and a no-break space.
 - The tray path is both drops and the shortest route, even between two ports of one panel.

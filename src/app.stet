@@ -29,8 +29,8 @@ pub type App {
 
   claim every method except [start_picking] { identical(@unseen_changes, old @unseen_changes) }
 
-  // The plan changes only when the technician accepts or undoes a jumper.
-  claim every method except [accept, undo] { identical(@picker.plan, old @picker.plan) }
+  // The plan changes only when the technician accepts, undoes or takes out a jumper.
+  claim every method except [accept, undo, take_out] { identical(@picker.plan, old @picker.plan) }
 
 pub fn App.new(take room: Room, order_path: Path, others: [OtherOrder] = []) -> App {
   claim identical(result.picker.plan.room.value, room) and result.picker.plan.jumpers.is_empty()
@@ -172,6 +172,24 @@ pub fn App.undo(edit self) {
 
   @start_list()
   @notice = :done("Took back {@ends(undone)}.")
+}
+
+pub fn App.take_out(edit self) {
+  spec before = old @picker.plan.jumpers
+  claim @picker.typed == old @picker.typed and @picker.first == old @picker.first
+  claim (@notice is some(:done(_))) == any planned in before { (old @picker).names(planned) }
+  claim @notice is some(:done(_)) or identical(@picker, old @picker)
+  claim every at, planned in before {
+    if (old @picker).names(planned) { @picker.plan.jumpers == before[..at] + before[at + 1..] }
+  }
+
+  jumper = @picker.take_out() else {
+    @notice = :problem("Type one end of a jumper in the plan.")
+    return
+  }
+
+  @start_list()
+  @notice = :done("Took out {@ends(jumper)}.")
 }
 
 pub fn App.write_order(edit self) {

@@ -168,3 +168,27 @@ pub fn Picker.undo(edit self) -> Jumper? {
   (@offered, @withheld) = offers(@plan, @first, @typed)
   undone
 }
+
+// Takes out the jumper that the typed text names, and leaves the one that's being picked as it is.
+pub fn Picker.take_out(edit self) -> Jumper? {
+  spec before = old @plan.jumpers
+  claim @typed == old @typed and @first == old @first
+  claim (result is not none) == any planned in before { (old self).names(planned) }
+  claim if result is none { identical(self, old self) }
+  claim every at, planned in before {
+    if (old self).names(planned) {
+      result == planned and @plan.jumpers == before[..at] + before[at + 1..]
+    }
+  }
+
+  [port] = @plan.room.search(@typed).pointed_at else return none
+  jumper = @plan.take_out(try @plan.find(port))
+  (@offered, @withheld) = offers(@plan, @first, @typed)
+  jumper
+}
+
+// Whether the typed text points at exactly one port, and that's an end of this jumper.
+pub spec fn Picker.names(self, planned: Jumper) -> Bool {
+  pointed_at = @plan.room.search(@typed).pointed_at
+  pointed_at.size == 1 and planned.has_end(pointed_at[0])
+}

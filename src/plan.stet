@@ -74,6 +74,26 @@ pub fn Plan.accept(edit self, proposed: Jumper) {
   @ends.extend([proposed.first, proposed.second])
 }
 
+// Returns the position of the jumper that has this port.
+pub fn Plan.find(self, port: PortId) -> Size? {
+  claim every at, planned in @jumpers { (result == at) == planned.has_end(port) }
+  claim if result is some(at) { at < @jumpers.size }
+
+  @jumpers.find_where(planned => planned.first == port or planned.second == port)
+}
+
+pub fn Plan.take_out(edit self, position: Size) -> Jumper {
+  proved require position < @jumpers.size
+  spec before = old @jumpers
+  claim result == before[position] and @jumpers == before[..position] + before[position + 1..]
+  claim @is_free(result.first) and @is_free(result.second)
+
+  jumper = @jumpers.remove(position)
+  @ends.swap_remove(jumper.first)
+  @ends.swap_remove(jumper.second)
+  jumper
+}
+
 // Takes back the last jumper and returns it, or returns none if the plan is empty.
 pub fn Plan.undo(edit self) -> Jumper? {
   claim match result {
@@ -82,8 +102,6 @@ pub fn Plan.undo(edit self) -> Jumper? {
       old @jumpers == @jumpers + [undone] and @is_free(undone.first) and @is_free(undone.second)
   }
 
-  last = try @jumpers.pop()
-  @ends.swap_remove(last.first)
-  @ends.swap_remove(last.second)
-  last
+  if @jumpers.is_empty() { return none }
+  @take_out(@jumpers.size - 1)
 }

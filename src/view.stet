@@ -22,10 +22,14 @@ const min_ports_rows = 5
 
 // This runs again after every key, so change the state only inside a handler.
 pub fn show(edit app: App) {
-  if app.is_picking() { show_picking(edit app) } else { changes_view.show(edit app) }
+  if app.is_picking() {
+    ui.with_size((_, rows) => show_picking(edit app, rows))
+  } else {
+    changes_view.show(edit app)
+  }
 }
 
-fn show_picking(edit app: App) {
+fn show_picking(edit app: App, screen_rows: Size) {
   ui.with_size((columns, rows) => {
     (banner, title) = heading(app, columns, rows)
     for line in banner { ui.label(line) }
@@ -38,12 +42,14 @@ fn show_picking(edit app: App) {
   notice_line(app)
   if ui.is_pressed(:escape, help: "back") { app.go_back() }
   if ui.is_pressed(:char('z'), mods: :ctrl, help: "undo") { app.undo() }
+  if ui.is_pressed(:char('x'), mods: :ctrl, help: "take out") { app.take_out() }
   if ui.is_pressed(:char('s'), mods: :ctrl, help: "write order") { app.write_order() }
   if ui.is_pressed(:char('q'), mods: :ctrl, help: "quit") {
     if app.has_unwritten_changes() { app.is_confirming_quit = true } else { ui.quit() }
   }
 
-  ui.key_help()
+  // The help wraps, but not into the rows that the list and the notice need.
+  ui.column(height: :at_most(max(screen_rows - min_ports_rows - 1, 1)), () => ui.key_help())
   if app.picker.proposal is some(proposal) { proposal_dialog(edit app, proposal) }
   if app.is_confirming_quit { quit_dialog(edit app) }
 }

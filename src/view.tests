@@ -326,3 +326,8 @@ test "a reserved port that's lit is called lit, and its jumper's other end is st
   _ = desk.press(escape)
   desk.expect_refused("r23 pp1 p5", "R23-PP1-P5 is reserved by mon.txt.")
 }
+
+test "on a small terminal, the help leaves the list a row for one port" {
+  var desk = Desk.new((each(40, 60, 80), each(7, 8)))
+  expect ui.highlighted_text(desk.press("")).trim() == "R1-PP1-P2"
+}
