@@ -29,8 +29,10 @@ pub type App {
 
   claim every method except [start_picking] { identical(@unseen_changes, old @unseen_changes) }
 
-  // The plan changes only when the technician accepts, undoes or takes out a jumper.
-  claim every method except [accept, undo, take_out] { identical(@picker.plan, old @picker.plan) }
+  // The plan changes only when the technician accepts, undoes, takes out or puts back a jumper.
+  claim every method except [accept, undo, take_out, put_back] {
+    identical(@picker.plan, old @picker.plan)
+  }
 
 pub fn App.new(take room: Room, order_path: Path, others: [OtherOrder] = []) -> App {
   claim identical(result.picker.plan.room.value, room) and result.picker.plan.jumpers.is_empty()
@@ -87,7 +89,10 @@ pub fn App.why_withheld(self) -> Text? {
     == (not pointed_at.is_empty()
       and every port in pointed_at { port == @picker.first or not @picker.plan.is_free(port) })
 
-  port = try @picker.withheld
+  @why_taken(try @picker.withheld)
+}
+
+fn App.why_taken(self, port: PortId) -> Text {
   reason = if @picker.plan.room.ports.at(port).is_lit {
     "already lit"
   } else if @picker.plan.reserved.get(port) is some(order_name) {
@@ -149,6 +154,7 @@ pub fn App.accept(edit self) {
   require @picker.proposal is not none
   claim old @picker.proposal is some(proposed)
     and @picker.plan.jumpers == old @picker.plan.jumpers + [proposed]
+  claim @picker.plan.removed == old @picker.plan.removed
 
   proposal = @picker.proposal else panic("there's a proposal")
   @picker.accept()
@@ -164,6 +170,11 @@ pub fn App.go_back(edit self) {
 pub fn App.undo(edit self) {
   spec before = old @picker.plan.jumpers
   claim @picker.plan.jumpers == before[..max(before.size - 1, 0)]
+  claim if before.is_empty() {
+    identical(@picker.plan, old @picker.plan)
+  } else {
+    @picker.plan.is_without(old @picker.plan, before.size - 1)
+  }
 
   undone = @picker.undo() else {
     @notice = :problem("There's no jumper to undo.")
@@ -180,7 +191,7 @@ pub fn App.take_out(edit self) {
   claim (@notice is some(:done(_))) == any planned in before { (old @picker).names(planned) }
   claim @notice is some(:done(_)) or identical(@picker, old @picker)
   claim every at, planned in before {
-    if (old @picker).names(planned) { @picker.plan.jumpers == before[..at] + before[at + 1..] }
+    if (old @picker).names(planned) { @picker.plan.is_without(old @picker.plan, at) }
   }
 
   jumper = @picker.take_out() else {
@@ -190,6 +201,30 @@ pub fn App.take_out(edit self) {
 
   @start_list()
   @notice = :done("Took out {@ends(jumper)}.")
+}
+
+pub fn App.put_back(edit self) {
+  require @picker.proposal is none
+  claim @picker.typed == old @picker.typed and @picker.first == old @picker.first
+  claim (@notice is some(:done(_))) == (old @picker).can_put_back()
+  claim if @notice is some(:done(_)) {
+    (old @picker.plan.removed).last() is some(next)
+      and (old @picker.plan).is_without(@picker.plan, next.position)
+  } else {
+    identical(@picker, old @picker)
+  }
+
+  jumper = @picker.put_back() catch e {
+    @notice = :problem(match e {
+      :none_removed => "There's no jumper to put back."
+      :in_use(next, port) => "Can't put back {@ends(next)}: {@why_taken(port)}"
+    })
+
+    return
+  }
+
+  @start_list()
+  @notice = :done("Put back {@ends(jumper)}.")
 }
 
 pub fn App.write_order(edit self) {

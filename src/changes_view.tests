@@ -104,7 +104,7 @@ test "jumpers that are cut off, reserved or gone are listed as dropped" {
 test "at the list, no other key changes anything, and Ctrl-Q quits without asking" {
   var desk = Desk.new(with_slack(400))
   before = desk.press("")
-  expect desk.press(each("\x13", "\x1a", "\x18", "\x1b", "\t", "r12 ", "w")) == before
+  expect desk.press(each("\x13", "\x1a", "\x18", "\x12", "\x1b", "\t", "r12 ", "w")) == before
   expect desk.app.picker.plan.jumpers.size == 3 and not desk.session.has_quit()
 
   _ = desk.press("\x11")

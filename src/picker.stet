@@ -4,6 +4,9 @@ import ./jumper { Jumper }
 import ./plan { Plan }
 import ./room { PortId }
 
+// Why no jumper can be put back. `port` is an end of `jumper` that's in use.
+pub type CannotPutBack = none_removed | in_use(jumper: Jumper, port: PortId)
+
 pub type Picker {
   pub readonly plan: Plan,
   pub readonly first: PortId? = none,
@@ -176,9 +179,7 @@ pub fn Picker.take_out(edit self) -> Jumper? {
   claim (result is not none) == any planned in before { (old self).names(planned) }
   claim if result is none { identical(self, old self) }
   claim every at, planned in before {
-    if (old self).names(planned) {
-      result == planned and @plan.jumpers == before[..at] + before[at + 1..]
-    }
+    if (old self).names(planned) { result == planned and @plan.is_without(old @plan, at) }
   }
 
   [port] = @plan.room.search(@typed).pointed_at else return none
@@ -191,4 +192,37 @@ pub fn Picker.take_out(edit self) -> Jumper? {
 pub spec fn Picker.names(self, planned: Jumper) -> Bool {
   pointed_at = @plan.room.search(@typed).pointed_at
   pointed_at.size == 1 and planned.has_end(pointed_at[0])
+}
+
+// Puts back the jumper that was last taken out or undone, and leaves the one that's being picked as
+// it is.
+pub fn Picker.put_back(edit self) -> Jumper {
+  require @proposal is none
+  claim @typed == old @typed and @first == old @first
+  claim succeeds == (old self).can_put_back()
+  claim if fails { identical(self, old self) }
+  claim if succeeds {
+    (old @plan.removed).last() is some(next)
+      and result == next.jumper
+      and (old @plan).is_without(@plan, next.position)
+  }
+
+  latest = @plan.removed.last() else fail CannotPutBack.none_removed
+  for port in [latest.jumper.first, latest.jumper.second] {
+    if not @plan.is_free(port) or port == @first { fail CannotPutBack.in_use(latest.jumper, port) }
+  }
+
+  jumper = @plan.put_back()
+  (@offered, @withheld) = offers(@plan, @first, @typed)
+  jumper
+}
+
+// Whether there's a jumper to put back, with neither end in the plan or chosen as the first end.
+pub spec fn Picker.can_put_back(self) -> Bool {
+  @plan.removed.last() is some(next)
+    and @first != next.jumper.first
+    and @first != next.jumper.second
+    and every planned in @plan.jumpers {
+      not planned.has_end(next.jumper.first) and not planned.has_end(next.jumper.second)
+    }
 }

@@ -2,6 +2,9 @@
 import ./jumper { Jumper, fits }
 import ./room { PortId, Room }
 
+// A jumper that has left the plan, and where it was.
+pub data Removal { position: Size, jumper: Jumper }
+
 pub type Plan {
   // These two are frozen because the screen copies its state at every key.
   pub readonly room: Frozen<Room>,
@@ -10,6 +13,8 @@ pub type Plan {
   // In the order of the screen and the work order.
   pub readonly jumpers: List<Jumper> = [],
   ends: Set<PortId> = Set(),
+  // The jumpers that were taken out or undone and haven't been put back, with the latest last.
+  pub readonly removed: List<Removal> = [],
 }
   // `ends` has the jumpers' ports, and no others.
   claim every port: PortId {
@@ -29,6 +34,14 @@ pub type Plan {
     not @reserved.has(planned.first) and not @reserved.has(planned.second)
   }
 
+  claim every removal in @removed { is_sound(@room, removal.jumper) }
+  claim every removal in @removed {
+    not @reserved.has(removal.jumper.first) and not @reserved.has(removal.jumper.second)
+  }
+
+  // Once the later removals are put back, the plan is long enough for a jumper to have its place.
+  claim every at, removal in @removed { removal.position < @jumpers.size + @removed.size - at }
+
   // Planning never changes the room, so a port that was lit or reserved stays so.
   claim every method {
     identical(@room, old @room) and identical(@reserved, old @reserved)
@@ -44,7 +57,7 @@ pub spec fn is_sound(room: Room, planned: Jumper) -> Bool {
 
 pub fn Plan.new(take room: Room, take reserved: Map<PortId, Text> = Map()) -> Plan {
   claim identical(result.room.value, room) and result.jumpers.is_empty()
-  claim identical(result.reserved.value, reserved)
+  claim identical(result.reserved.value, reserved) and result.removed.is_empty()
 
   Plan { room: Frozen.of(room), reserved: Frozen.of(reserved) }
 }
@@ -68,7 +81,7 @@ pub spec fn Plan.can_accept(self, proposed: Jumper) -> Bool {
 
 pub fn Plan.accept(edit self, proposed: Jumper) {
   proved require @can_accept(proposed)
-  claim @jumpers == old @jumpers + [proposed]
+  claim @jumpers == old @jumpers + [proposed] and @removed == old @removed
 
   @jumpers.push(proposed)
   @ends.extend([proposed.first, proposed.second])
@@ -84,14 +97,24 @@ pub fn Plan.find(self, port: PortId) -> Size? {
 
 pub fn Plan.take_out(edit self, position: Size) -> Jumper {
   proved require position < @jumpers.size
-  spec before = old @jumpers
-  claim result == before[position] and @jumpers == before[..position] + before[position + 1..]
+  claim result == (old @jumpers)[position] and @is_without(old self, position)
   claim @is_free(result.first) and @is_free(result.second)
 
   jumper = @jumpers.remove(position)
   @ends.swap_remove(jumper.first)
   @ends.swap_remove(jumper.second)
+  @removed.push(Removal { position, jumper })
   jumper
+}
+
+// Whether this is the earlier plan less the jumper at this position, which is the next to go back.
+pub spec fn Plan.is_without(self, earlier: Plan, position: Int) -> Bool {
+  0 <= position < earlier.jumpers.size
+    and @jumpers == earlier.jumpers[..position] + earlier.jumpers[position + 1..]
+    and @removed.last() is some(latest)
+    and latest.position == position
+    and latest.jumper == earlier.jumpers[position]
+    and @removed[..@removed.size - 1] == earlier.removed
 }
 
 // Takes back the last jumper and returns it, or returns none if the plan is empty.
@@ -102,6 +125,25 @@ pub fn Plan.undo(edit self) -> Jumper? {
       old @jumpers == @jumpers + [undone] and @is_free(undone.first) and @is_free(undone.second)
   }
 
+  claim if result is none {
+    identical(self, old self)
+  } else {
+    @is_without(old self, @jumpers.size)
+  }
+
   if @jumpers.is_empty() { return none }
   @take_out(@jumpers.size - 1)
+}
+
+// Returns the latest removed jumper to the position that it had.
+pub fn Plan.put_back(edit self) -> Jumper {
+  proved require @removed.last() is some(next) and @can_accept(next.jumper)
+  claim (old @removed).last() is some(next)
+    and result == next.jumper
+    and (old self).is_without(self, next.position)
+
+  latest = @removed.pop() else panic("a jumper was removed")
+  @jumpers.insert(latest.position, latest.jumper)
+  @ends.extend([latest.jumper.first, latest.jumper.second])
+  latest.jumper
 }

@@ -9,12 +9,20 @@ import ./view
 
 const clear = "\x15"
 const down = "\x1b[B"
+const escape = "\x1b"
+const put_back = "\x12"
+const quit = "\x11"
 const take_out = "\x18"
+const undo = "\x1a"
 const write = "\x13"
 
 const one = "R12-PP3-P17 to R23-PP1-P5"
 const two = "R13-PP1-P2 to R23-PP1-P6"
 const three = "R11-PP1-P3 to R12-PP1-P5"
+const added = "R13-PP1-P3 to MDF-PP1-P4"
+
+// Chooses the two ends of `added`.
+const pair = "r13 pp1 p3\rmdf pp1 p4\r"
 
 with Fs, Disk, FileInfo, FileControl = FakeDisk.new()
 
@@ -104,4 +112,106 @@ test "Ctrl-X doesn't take out another order's jumper" {
 
   desk.press(clear)
   expect desk.screen.contains("147 free ports")
+}
+
+test "Ctrl-R puts back what was taken out or undone, from the latest, until there's none" {
+  var desk = Desk.new()
+  desk.press("r23-pp1-p5{take_out}")
+  expect desk.says("Took out {one}.")
+  desk.press(undo)
+  expect desk.says("Took back {three}.")
+  desk.press(put_back)
+  expect desk.says("Put back {three}.") and desk.plan() == [two, three]
+  desk.press(put_back)
+  expect desk.says("Put back {one}.") and desk.plan() == [one, two, three] and desk.is_written()
+  desk.press(put_back)
+  expect desk.says("There's no jumper to put back.") and desk.plan() == [one, two, three]
+}
+
+test "a jumper goes back to its place after another is added, and Ctrl-Z takes the last row" {
+  var desk = Desk.new()
+  desk.press("r23 pp1 p6{take_out}{clear}{pair}\r{put_back}")
+  expect desk.plan() == [one, two, three, added] and desk.screen.contains("145 free ports")
+  desk.press(undo)
+  expect desk.says("Took back {added}.") and desk.plan() == [one, two, three]
+}
+
+test "a jumper can be put back after a write, and the next write gives the order as it was" {
+  var desk = Desk.new()
+  desk.press("r12 pp3 17{take_out}{write}{put_back}")
+  expect desk.plan() == [one, two, three] and not desk.is_written()
+  expect Fs.files["mon.txt"].starts_with("Work order: 2 jumpers")
+  desk.press(write)
+  expect Fs.files["mon.txt"] == monday_text and desk.is_written()
+}
+
+test "both keys leave the text and the first end alone" {
+  var desk = Desk.new()
+  desk.press("r13 pp1 p3\rr13 pp1 p2{take_out}")
+  expect desk.plan() == [one, three] and desk.offered()[0] == "R13-PP1-P2"
+  expect desk.screen.contains("Second end, from R13-PP1-P3")
+
+  desk.press(put_back)
+  expect desk.plan() == [one, two, three] and not desk.offered().has("R13-PP1-P2")
+  expect desk.screen.contains("Second end, from R13-PP1-P3") and desk.typed() == "r13 pp1 p2"
+  desk.press("\r")
+  expect desk.says("Refused: R13-PP1-P2 is already in the plan.")
+}
+
+test "neither key works while a proposal is open" {
+  var desk = Desk.new()
+  desk.press(undo + pair)
+  proposal = copy desk.screen
+  desk.press(put_back + take_out)
+  expect desk.screen == proposal
+  desk.press("\r")
+  expect desk.plan() == [one, two, added]
+}
+
+test "neither key works while the question about quitting is open, even if they come with Ctrl-Q" {
+  var desk = Desk.new()
+  desk.press("{undo}r12 pp3 17{quit}{each(put_back, take_out)}")
+  expect desk.screen.contains("Quit?")
+  desk.press(escape)
+  expect desk.plan() == [one, two]
+}
+
+test "a jumper isn't put back while either end is the first end, and isn't forgotten" {
+  var desk = Desk.new()
+  port = each("R11-PP1-P3", "R12-PP1-P5")
+  desk.press("{undo}{port}\r{put_back}")
+  expect desk.says("Can't put back {three}: {port} is the first end.")
+  expect desk.plan() == [one, two] and desk.screen.contains("Second end, from {port}")
+
+  desk.press(escape)
+  desk.press(put_back)
+  expect desk.plan() == [one, two, three]
+}
+
+test "a jumper isn't put back if either end is in another, and nor is an earlier one in its place" {
+  var desk = Desk.new()
+  port = each("R13-PP1-P2", "R23-PP1-P6")
+  desk.press("{undo}{undo}r13 pp1 p3\r{port}\r\r")
+  for _ in 0..2 {
+    desk.press(put_back)
+    expect desk.says("Can't put back {two}: {port} is already in the plan.")
+    expect desk.plan() == [one, "R13-PP1-P3 to {port}"]
+  }
+}
+
+test "a jumper that reopening dropped can't be put back" {
+  var desk = Desk.new()
+  room = plan_file.parse(example_text().replace(`["P11",`, `["P6", "P11",`))
+  desk.app = App.reopen(room, "mon.txt", monday())
+  desk.press("\r{put_back}")
+  expect desk.says("There's no jumper to put back.") and desk.plan() == [one, three]
+}
+
+test "the help for all the keys fits at 80 by 24" {
+  var desk = Desk.new()
+  desk.press("")
+  expect desk.screen.lines().last_items(2) == [
+    "escape back  ctrl+z undo  ctrl+x take out  ctrl+r put back  ctrl+s write order",
+    "ctrl+q quit",
+  ]
 }

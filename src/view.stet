@@ -43,6 +43,7 @@ fn show_picking(edit app: App, screen_rows: Size) {
   if ui.is_pressed(:escape, help: "back") { app.go_back() }
   if ui.is_pressed(:char('z'), mods: :ctrl, help: "undo") { app.undo() }
   if ui.is_pressed(:char('x'), mods: :ctrl, help: "take out") { app.take_out() }
+  if ui.is_pressed(:char('r'), mods: :ctrl, help: "put back") { app.put_back() }
   if ui.is_pressed(:char('s'), mods: :ctrl, help: "write order") { app.write_order() }
   if ui.is_pressed(:char('q'), mods: :ctrl, help: "quit") {
     if app.has_unwritten_changes() { app.is_confirming_quit = true } else { ui.quit() }
