@@ -18,7 +18,19 @@ const input_columns = 40
 const port_rows = 7
 const plan_rows = 9
 
-type Step = type_text(Text) | backspace | move(keys: Text) | enter | escape | undo | write
+type Step =
+  | type_text(Text)
+  | backspace
+  | move(keys: Text)
+  | enter
+  | escape
+  | undo
+  | take_out
+  | put_back
+  | write
+
+// How the technician chooses the next step.
+type Manner = random | aimed | reworking
 
 fn Step.keys(self) -> Text {
   match self {
@@ -27,6 +39,8 @@ fn Step.keys(self) -> Text {
     :enter => "\r"
     :escape => "\x1b"
     :undo => "\x1a"
+    :take_out => "\x18"
+    :put_back => "\x12"
     :write => "\x13"
   }
 }
@@ -43,7 +57,11 @@ data Model {
   first: Text? = none,
   proposal: ModelJumper? = none,
   jumpers: List<ModelJumper> = [],
+  // Those that were taken out or undone, each with the number that it had.
+  removed: List<(Int, ModelJumper)> = [],
   written: List<ModelJumper>? = none,
+  // What the screen has to say, if the last step was Ctrl-X or Ctrl-R.
+  answer: Text? = none,
   // The other orders, each with its name.
   others: List<(Text, List<ModelJumper>)> = [],
   // The reopened order, while it says something else than the plan's order would.
@@ -54,7 +72,7 @@ fn Model.some_step(self, edit rng: random.Rng, is_searching: Bool) -> Step {
   if not is_searching and rng.below(2) == 0 { return :move("\t") }
   if @offered().is_empty() and not @typed.is_empty() and rng.below(2) == 0 { return :escape }
 
-  match rng.below(40) {
+  match rng.below(43) {
     0..=4 => :type_text(fragments[rng.below(fragments.size)])
     5..=7 => :type_text(@room.ports[rng.below(@room.ports.size)].label)
     8 => :backspace
@@ -64,6 +82,8 @@ fn Model.some_step(self, edit rng: random.Rng, is_searching: Bool) -> Step {
     19..=21 => :escape
     22..=23 => :undo
     24..=26 => :write
+    27 => :take_out
+    28..=29 => :put_back
     else => :enter
   }
 }
@@ -79,6 +99,32 @@ fn Model.some_aimed_step(self, edit rng: random.Rng) -> Step {
     0..=3 => :escape
     4 => :undo
     5 => :move("\x1b[B")
+    else => :enter
+  }
+}
+
+// Adds jumpers, and takes out and puts back many of them.
+fn Model.some_reworking_step(self, edit rng: random.Rng) -> Step {
+  if @proposal is not none {
+    return [Step.enter, :enter, :take_out, :put_back][rng.below(4)]
+  }
+
+  if not @typed.is_empty() {
+    return [Step.take_out, :take_out, :put_back, :escape, :escape][rng.below(5)]
+  }
+
+  match rng.below(16) {
+    0..=3 if @jumpers.size > 1 => {
+      jumper = @jumpers[rng.below(@jumpers.size)]
+      :type_text(
+        some_spelling(edit rng, if rng.below(2) == 0 { jumper.first } else { jumper.second })
+      )
+    }
+    4..=6 => :put_back
+    7 => :undo
+    8 => :write
+    9 => :escape
+    10 => :move("\x1b[B")
     else => :enter
   }
 }
@@ -156,7 +202,10 @@ fn Model.warning(self) -> Text? {
   pointed_at = @pointed_at()
   if pointed_at.any(label => @can_choose(label)) { return none }
 
-  label = try pointed_at.first()
+  @why_taken(try pointed_at.first())
+}
+
+fn Model.why_taken(self, label: Str) -> Text {
   if @room.port(label).is_lit { return "{label} is already lit." }
   if @reserved_by(label) is some(name) { return "{label} is reserved by {name}." }
   if label == @first { "{label} is the first end." } else { "{label} is already in the plan." }
@@ -164,6 +213,7 @@ fn Model.warning(self) -> Text? {
 
 // `selected` is the label that was drawn as selected when the key was pressed, or else is empty.
 fn Model.take_step(edit self, step: Step, is_searching: Bool, selected: Str, is_on_top: Bool) {
+  @answer = none
   if @proposal is some(proposal) {
     if step is :enter {
       @jumpers.push(proposal)
@@ -182,9 +232,37 @@ fn Model.take_step(edit self, step: Step, is_searching: Bool, selected: Str, is_
       @choose(selected)
     }
     :escape => if @typed.is_empty() { @first = none } else { @typed = "" }
-    :undo => _ = @jumpers.pop()
+    :undo => if @jumpers.pop() is some(last) { @removed.push((@jumpers.size + 1, last)) }
+    :take_out => @answer = @take_out()
+    :put_back => @answer = @put_back()
     :write => (@written, @stale_order) = (@jumpers, none)
   }
+}
+
+fn Model.take_out(edit self) -> Text {
+  pointed_at = @pointed_at()
+  for at, jumper in copy @jumpers {
+    if pointed_at == [copy jumper.first] or pointed_at == [copy jumper.second] {
+      @jumpers.retain(other => other != jumper)
+      @removed.push((at + 1, jumper))
+      return "Took out {jumper.first} to {jumper.second}."
+    }
+  }
+
+  "Type one end of a jumper in the plan."
+}
+
+fn Model.put_back(edit self) -> Text {
+  (number, jumper) = @removed.pop() else return "There's no jumper to put back."
+  for label in [copy jumper.first, copy jumper.second] {
+    if not @can_choose(label) {
+      @removed.push((number, jumper))
+      return "Can't put back {jumper.first} to {jumper.second}: {@why_taken(label)}"
+    }
+  }
+
+  @jumpers = @jumpers[..number - 1] + [copy jumper] + @jumpers[number - 1..]
+  "Put back {jumper.first} to {jumper.second}."
 }
 
 fn Model.choose(edit self, label: Str) {
@@ -285,14 +363,14 @@ fn Desk.draw(edit self) -> Frame {
 fn Desk.is_searching(self) -> Bool { @session.focused_name() != "plan" }
 
 // Checks the screen and the file after every step, and returns the steps.
-fn play(edit model: Model, take desk: Desk, seed: u64, is_aimed: Bool = false) -> List<Step> {
+fn play(edit model: Model, take desk: Desk, seed: u64, manner: Manner = :random) -> List<Step> {
   var rng = random.new(seed), steps = List<Step>()
   var frame = desk.draw()
   for _ in 0..60 {
-    step = if is_aimed {
-      model.some_aimed_step(edit rng)
-    } else {
-      model.some_step(edit rng, desk.is_searching())
+    step = match manner {
+      :random => model.some_step(edit rng, desk.is_searching())
+      :aimed => model.some_aimed_step(edit rng)
+      :reworking => model.some_reworking_step(edit rng)
     }
 
     selected = ui.highlighted_text(frame).trim()
@@ -316,6 +394,7 @@ fn play(edit model: Model, take desk: Desk, seed: u64, is_aimed: Bool = false) -
       model.expect_plan(frame)
       if step is :type_text(_) and desk.is_searching() { model.expect_pointing(frame) }
       if refusal is some(reason) { expect notice(frame) == "Refused: {reason}" }
+      if model.answer is some(answer) { expect notice(frame) == answer }
     }
 
     // When the list changes, the selection mustn't stay at a position that's now another port's.
@@ -336,8 +415,11 @@ test "Enter takes the row that's selected, and the jumper that's shown is accept
   set_time_limit(120s)
   var model = Model { room: ModelRoom.new(seed) }
   steps = play(edit model, Desk.new(model.room), seed)
+  expect_same_when_hurried(model, steps)
+}
 
-  // Keys that arrive together, as on a slow link, do the same.
+// Keys that arrive together, as on a slow link, do the same.
+fn expect_same_when_hurried(model: Model, steps: [Step]) {
   _ = Fs.files.swap_remove("order.txt")
   var hurried = Desk.new(model.room)
   for step in steps { hurried.session.send_keys(step.keys()) }
@@ -355,7 +437,17 @@ test "the top row is a port that the text points at, or else Enter is refused" (
   run_as_written()
   set_time_limit(120s)
   var model = Model { room: ModelRoom.new(seed) }
-  _ = play(edit model, Desk.new(model.room), seed, is_aimed: true)
+  _ = play(edit model, Desk.new(model.room), seed, :aimed)
+}
+
+test "jumpers are taken out and put back in their places, and the others stay as they are" (
+  seed: u64,
+) {
+  run_as_written()
+  set_time_limit(120s)
+  var model = Model { room: ModelRoom.new(seed) }
+  steps = play(edit model, Desk.new(model.room), seed, :reworking)
+  expect_same_when_hurried(model, steps)
 }
 
 // Returns the order that a session writes after accepting these jumpers.
@@ -467,5 +559,5 @@ test "a reopened order's jumpers are each kept or listed, and then the session i
   if is_listing { desk.session.send_keys("\r") }
   desk.session.resize(screen_size)
   model.expect_plan(desk.draw())
-  _ = play(edit model, desk, seed, is_aimed: rng.below(2) == 0)
+  _ = play(edit model, desk, seed, Manner.all[rng.below(Manner.all.size)])
 }
