@@ -1,6 +1,7 @@
 #!/usr/bin/env python3
 """Types into the built program, $PROGRAM, on a pseudo-terminal, in a room of 96,000 ports."""
 import fcntl
+import filecmp
 import json
 import os
 import pty
@@ -12,6 +13,7 @@ import termios
 
 RACKS, PANELS, PORTS = range(1, 201), range(1, 11), range(1, 49)
 WRITE, QUIT, REDRAW, UNDO, END = b"\x13", b"\x11", b"\x0c", b"\x1a", b"\x1b[F"
+TAKE_OUT, PUT_BACK = b"\x18", b"\x12"
 
 with open("room.json", "w") as file:
     json.dump({
@@ -68,6 +70,12 @@ class Console:
         assert self.program.wait() == 0
 
 
+def jumper_rows(path):
+    """Returns the words of each row of an order's table, less its number."""
+    with open(path) as file:
+        return [row.split()[1:] for row in file.read().split("\n\n")[1].splitlines()[1:]]
+
+
 with Console("room.json", "order.txt") as console:
     console.press(b"", b"72,000 free ports")
     console.press(b"r20 pp1 p4\r", b"Refused: R20-PP1-P4 is already lit.")
@@ -105,6 +113,14 @@ with Console("--reopen", "room.json", "large.txt", os.path.abspath("large.txt"),
     console.press(WRITE, b"Wrote the work order, with 35,997 jumpers.")
 
     shutil.copy("large.txt", "copy.txt")
+    console.press(b"r2 pp1 p2" + TAKE_OUT, b"Took out R1-PP1-P2 to R2-PP1-P2.")
+    console.press(WRITE, b"Wrote the work order, with 35,996 jumpers.")
+    rows = jumper_rows("copy.txt")
+    assert jumper_rows("large.txt") == rows[:1] + rows[2:]
+    console.press(PUT_BACK, b"Put back R1-PP1-P2 to R2-PP1-P2.")
+    console.press(WRITE, b"Wrote the work order, with 35,997 jumpers.")
+    assert filecmp.cmp("large.txt", "copy.txt", shallow=False)
+
     with open("large.txt", "a") as file:
         file.write("Done up to 2\n")
     console.press(WRITE, b"Not written: someone else")
