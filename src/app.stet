@@ -37,6 +37,7 @@ pub type App {
 pub fn App.new(take room: Room, order_path: Path, others: [OtherOrder] = []) -> App {
   claim identical(result.picker.plan.room.value, room) and result.picker.plan.jumpers.is_empty()
   claim identical(result.picker.plan.reserved.value, reservations(room, others))
+  claim result.picker.plan.removed.is_empty()
 
   reserved = reservations(room, others)
   App { picker: Picker.new(Plan.new(room, reserved)), order: OrderFile.new(order_path) }
@@ -56,6 +57,7 @@ pub fn App.reopen(
   claim is_carried_over(
     started.room, started.reserved, found.entries, started.jumpers, result.unseen_changes.value,
   )
+  claim started.removed.is_empty()
   claim result.has_unwritten_changes() == (work_order.text(started) != found.text())
 
   reserved = reservations(room, others)

@@ -147,3 +147,14 @@ pub fn Plan.put_back(edit self) -> Jumper {
   @ends.extend([latest.jumper.first, latest.jumper.second])
   latest.jumper
 }
+
+// The technician's side of it: whichever jumper I take out, I can have my plan back as it was.
+pub fn taking_out_loses_nothing(plan: Plan, position: Size) -> Bool {
+  proved require position < plan.jumpers.size
+  claim result
+
+  var after = copy plan
+  _ = after.take_out(position)
+  _ = after.put_back()
+  after.jumpers == plan.jumpers and after.removed == plan.removed
+}

@@ -24,6 +24,7 @@ pub fn carry_over(edit plan: Plan, entries: [Entry]) -> List<Change> {
   proved require plan.jumpers.is_empty() and has_no_port_twice(entries)
   claim identical(plan.room, old plan.room) and identical(plan.reserved, old plan.reserved)
   claim is_carried_over(plan.room, plan.reserved, entries, plan.jumpers, result)
+  claim plan.removed == old plan.removed
 
   var changes = List<Change>()
   for at, entry in entries {
