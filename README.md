@@ -13,7 +13,9 @@ Type `r12 pp3 17` and Enter, and then `r23 p5` and Enter. It proposes a 7,000 mm
 | Up, Down, Page Up, Page Down | Move through the list |
 | Enter | Chooses the selected port, or accepts the proposed jumper |
 | Esc | Drops the proposal, or else the typed text, or else the first end |
-| Ctrl-Z | Undoes the last jumper |
+| Ctrl-Z | Takes back the plan's last jumper |
+| Ctrl-X | Takes out the jumper that you've typed one end of |
+| Ctrl-R | Puts back the jumper that you last took out or undid |
 | Ctrl-S | Writes the work order |
 | Tab | Moves to the plan, to scroll it, and back |
 | Ctrl-Q | Quits, and asks first if there are changes to write |
@@ -23,6 +25,13 @@ While you choose the second end, the first end's label is in the list's title, o
 While a proposal or the question about quitting is open, only the keys that it lists work, and Ctrl-C.
 
 The work order's file mustn't exist yet, unless you reopen it, and its folder has to be one that you can write to. If the session ends with changes that aren't written, the order is printed on the terminal instead. If the terminal itself closes, as when a remote connection drops, those changes are lost.
+
+## Taking a jumper out, and putting it back
+Type either end of a jumper in your plan, so that your text points at just that port (see below), and press Ctrl-X. The jumper leaves the plan, the later ones move up, and its ports are free.
+
+Ctrl-R puts back the jumper that you last took out or undid in this session, with the number that it had. Press it again for the one before that, even if you've added jumpers or written the order since. Both keys leave your text and your first end alone.
+
+Ctrl-R is refused, and says why, if an end of that jumper is your first end or is in another jumper. If it's your first end, drop that with Esc and try again. If it's in another jumper, it can't go back, and Ctrl-R doesn't pass over it to earlier ones.
 
 ## From one day to the next
 The command line is `PLAN ORDER [OTHER ...]`, with the option `--reopen`. This adds to Monday's order, and plans around all the others in its folder:
@@ -67,7 +76,7 @@ Every field is required, and lengths are whole millimetres. A port's label is it
 The tray path is both drops and the shortest route along the trays. A jumper has to cover that, and `slack_mm` at each end. So R11-PP1-P2 to R12-PP3-P17 needs 400 + 600 + 650 + 2 × 300 = 2,250 mm, and gets a jumper of 3,000.
 
 ## What's proved
-For any plan file that's accepted, any work orders that are read, and any choosing, accepting and undoing:
+For any plan file that's accepted, any work orders that are read, and any choosing, accepting, undoing, taking out and putting back:
 - **The room is the plan file's.** It has the file's trays, stock, slack and ports, and no others. Each port has its own panel's drop and tray point, and is lit just when that panel says so. No two ports share a label, and the session never changes the room.
 - **No port is offered that is lit, reserved, in the plan or the first end.** Every other port that the search finds is offered.
 - **A port is reserved just when one of the other orders has its label,** and is put down to the first that does. It's then in no jumper of the plan. Getting from the command line to those orders is only tested.
@@ -76,7 +85,10 @@ For any plan file that's accepted, any work orders that are read, and any choosi
 - **Every proposed or planned jumper is the shortest in stock that covers** that route, both drops and the slack at both ends. A pair is refused just when no stock length would reach along any route.
 - **Every jumper joins two different ports** of the room, neither of them lit, and no port is in two jumpers.
 - **Choosing takes the port at the selected position,** unless there's none, the pair is refused, or the selection is on the top row and the typed text points only at ports that aren't offered.
-- **Accepting adds the proposed jumper** to the end of the plan. Undo removes the last one and no other, and frees its ports. Nothing else changes the plan.
+- **Accepting adds the proposed jumper** to the end of the plan. Undo removes the last one and no other, and frees its ports.
+- **Taking out removes a jumper just when the text points at exactly one port, and that's one of its ends.** Its ports are then free. Again, which ports text other than a whole label points at is only tested.
+- **Putting back restores the jumper that was last taken out or undone** and isn't back yet, at the number that it had and with the same ends, length and route. It's refused just when there's none, or one of its ends is in the plan or is the first end. A session starts with none, and nothing else makes it forget one.
+- **Neither changes another jumper, their order, the text or the first end,** and a refusal leaves the plan as it was. Nothing but accepting, undoing, taking out and putting back changes the plan.
 - **A reopened plan starts with just the order's jumpers that can be kept,** in order, with their From and To. The list of changes has just those that are dropped or have a new length, tray path or route, each with its number. An end that it calls gone, lit or reserved is so, and a pair that it calls refused can't be joined. Drawing that list is only tested.
 - **A reopened plan starts as not written just when** its work order would differ from the order that was read.
 - **The work order's rows are the plan's jumpers,** one each and in order, with their own labels, lengths and routes. Its stock list has each length that's used once, with the number of jumpers of that length.
@@ -94,6 +106,7 @@ Each work order that's read is laid out again, and is refused unless that gives 
 - Matching, ranking and highlighting labels by their fragments.
 - Which ports fragments point at, and the words of the warning. Generated sessions aim at ports in many spellings, and are compared with a plain model.
 - The screen and its keys: that the row drawn as selected is the port that Enter takes, and that the jumper shown is the one accepted and written. Generated sessions in generated rooms are compared with a plain model after every step, and then replayed with all their keys sent at once. Quitting is tried on fixed sessions.
+- Ctrl-X and Ctrl-R on the screen: what they say, and that they do nothing while a proposal, the question about quitting or the list of changes is open. The help is tried at 80 by 24.
 - Showing the first end, with generated labels on terminals of many sizes.
 - Laying out the work order's heading and tables as text, which is read back in generated rooms.
 - That every work order can be read back, with generated names that have runs of spaces, wide or invisible letters, or text that looks like a length.
