@@ -57,7 +57,7 @@ Typed text *points at* certain ports, whether they can be offered or not. Of the
 
 If any port that it points at can be offered, one of those is on the top row. If none can, the screen says why, naming the first in the plan file's order, and Enter on the top row refuses. You can still take a port from a lower row.
 
-The console doesn't guess further. Loose text that also points at a free port takes the top row: in the example, `r12 p1` gives R12-PP1-P5 with no warning, though R12-PP1-P1 is lit. Text that points at no port takes the top row too, so `7 pp3 r12` gives R12-PP3-P17. To be sure of a port, type all of its label's parts.
+The console doesn't guess further. Loose text that also points at a free port takes the top row: in the example, `r12 p1` gives R12-PP1-P5 with no warning, though R12-PP1-P1 is lit. Text that points at no port takes the top row too, so `7 pp3 r12` gives R12-PP3-P17. Even all of a label's parts can point at two ports, as `a 1 2` does at A-1-2 and A-2-1. To be sure of a port, type its whole label, with the dashes.
 
 ## The plan file
 ```json
@@ -79,22 +79,24 @@ The tray path is both drops and the shortest route along the trays. A jumper has
 For any plan file that's accepted, any work orders that are read, and any choosing, accepting, undoing, taking out and putting back:
 - **The room is the plan file's.** It has the file's trays, stock, slack and ports, and no others. Each port has its own panel's drop and tray point, and is lit just when that panel says so. No two ports share a label, and the session never changes the room.
 - **No port is offered that is lit, reserved, in the plan or the first end.** Every other port that the search finds is offered.
-- **A port is reserved just when one of the other orders has its label,** and is put down to the first that does. It's then in no jumper of the plan. Getting from the command line to those orders is only tested.
-- **If the text points at a port that can be offered, the top row is one that it points at.** If it points only at ports that can't be, the first of them in the plan file is the one picked out for the warning. A whole label points at just its own port. Which ports other text points at is only tested.
+- **A port is reserved just when one of the other orders has its label,** and is then in no jumper of the plan. If several orders have it, it's reserved by the first.
+- **If the text points at a port that can be offered, the top row is one that it points at.** If it points only at ports that can't be offered, the warning is about the first of them in the plan file.
 - **A jumper's route is real, and none is shorter.** It follows the file's trays from one end's tray point to the other's, and its length is their sum.
 - **Every proposed or planned jumper is the shortest in stock that covers** that route, both drops and the slack at both ends. A pair is refused just when no stock length would reach along any route.
 - **Every jumper joins two different ports** of the room, neither of them lit, and no port is in two jumpers.
-- **Choosing takes the port at the selected position,** unless there's none, the pair is refused, or the selection is on the top row and the typed text points only at ports that aren't offered.
+- **Choosing takes the selected port.** It's refused just when the list is empty, when no stock jumper joins the pair, or when you're on the top row and your text points only at ports that can't be offered.
 - **Accepting adds the proposed jumper** to the end of the plan. Undo removes the last one and no other, and frees its ports.
-- **Taking out removes a jumper just when the text points at exactly one port, and that's one of its ends.** Its ports are then free. Again, which ports text other than a whole label points at is only tested.
-- **Putting back restores the jumper that was last taken out or undone** and isn't back yet, at the number that it had and with the same ends, length and route. It's refused just when there's none, or one of its ends is in the plan or is the first end. A session starts with none, and nothing else makes it forget one.
-- **Neither changes another jumper, their order, the text or the first end,** and a refusal leaves the plan as it was. Nothing but accepting, undoing, taking out and putting back changes the plan.
-- **A reopened plan starts with just the order's jumpers that can be kept,** in order, with their From and To. The list of changes has just those that are dropped or have a new length, tray path or route, each with its number. An end that it calls gone, lit or reserved is so, and a pair that it calls refused can't be joined. Drawing that list is only tested.
+- **Taking out removes a jumper just when the text points at exactly one port, and that's one of its ends.** Its ports are then free.
+- **Putting back restores the jumper that was last taken out or undone** and isn't back yet. It has the same number, ends, length and route as before. Putting back is refused just when there's no such jumper, or one of its ends is in the plan or is the first end. A session starts with nothing to put back, and forgets no jumper that has left the plan.
+- **Taking out and putting back leave the rest alone:** the other jumpers, their order, your text and your first end. A refusal leaves the plan as it was. Nothing but accepting, undoing, taking out and putting back changes the plan.
+- **A reopened plan starts with just the order's jumpers that can be kept,** in order, with their From and To. The list of changes has just those that are dropped or have a new length, tray path or route, each with its number. A dropped jumper really has an end that's gone, lit or reserved, or ends that can't be joined, whichever the list says.
 - **A reopened plan starts as not written just when** its work order would differ from the order that was read.
 - **The work order's rows are the plan's jumpers,** one each and in order, with their own labels, lengths and routes. Its stock list has each length that's used once, with the number of jumpers of that length.
-- **A write saves the current plan's order,** and the session counts it as written just when the save has succeeded. From then on, a plan with any other jumpers counts as unwritten. Nothing else in the program changes a file.
+- **A write saves the current plan's order,** and the session counts it as written just when the save has succeeded. After a write or a reopening, a plan with any other jumpers counts as not written. In a new order that hasn't been written yet, that's only tested. Nothing else in the program changes a file.
 
-These proofs rely on the claims of Stet's libraries, including its JSON reader and its graph search. They're about calls that return, so they don't rule out a panic or a hang. They stop short of the screen, the layout of the work order and the disk.
+**Which port a label or your text means is only tested.** The proofs about the top row, taking out, reserved ports and reopening all assume that the right port was found. Fragments can point at the wrong port today, as REVIEWS.md shows.
+
+These proofs rely on the claims of Stet's libraries, including its JSON reader and its graph search. They're about calls that return, so they don't rule out a panic or a hang. They don't cover the command line, the screen and its keys, the layout of the work order or the disk.
 
 ## What's checked at run time
 Each write first reads the work order's file, and is refused unless that's missing or holds the order that this session reopened, or one that it has written or tried to write. It's proved that no write skips this check. A missing file is made only if its name is still free. Sessions take turns, but if another program, such as an editor, saves over the session's order in the instant between the check and the next write, its change is lost.
@@ -103,6 +105,7 @@ Each work order that's read is laid out again, and is refused unless that gives 
 
 ## What's only tested
 - That a valid plan file is accepted, and that a malformed one is refused. Clashing labels and stray lit ports are tried on generated files.
+- Finding a port by its whole label, in any case, whether that's typed or read from a work order.
 - Matching, ranking and highlighting labels by their fragments.
 - Which ports fragments point at, and the words of the warning. Generated sessions aim at ports in many spellings, and are compared with a plain model.
 - The screen and its keys: that the row drawn as selected is the port that Enter takes, and that the jumper shown is the one accepted and written. Generated sessions in generated rooms are compared with a plain model after every step, and then replayed with all their keys sent at once. Quitting is tried on fixed sessions.
