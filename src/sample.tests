@@ -75,6 +75,15 @@ pub fn room_of(panels: [(Str, Str, Str)]) -> Room {
   }
 }
 
+// The hall's number, and another panel's, are the same as one rack's.
+pub fn hall_two() -> Room {
+  room_of([
+    ("DC1-HALL2-R2-PP3", "P7 P8", "P7"),
+    ("DC1-HALL2-R12-PP3", "P7 P8", ""),
+    ("DC1-HALL2-R12-PP2", "P7 P8", ""),
+  ])
+}
+
 fn json_list(words: Str) -> Text { "[{words.words().map(word => "\"{word}\"").join(", ")}]" }
 
 pub fn port_id(room: Room, label: Str) -> PortId { room.find(label) else panic("no such port") }

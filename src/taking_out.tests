@@ -4,7 +4,7 @@ import extra/term_ui as ui
 import ./app { App }
 import ./other_orders { OtherOrder }
 import ./plan_file
-import ./sample { example_text, monday, monday_text }
+import ./sample { example_text, hall_two, monday, monday_text }
 import ./view
 
 const clear = "\x15"
@@ -100,6 +100,24 @@ test "Ctrl-X needs text that points at just one port, which is in the plan" {
 test "Ctrl-X doesn't choose between two ports, even if both are in the plan" {
   var desk = Desk.new()
   desk.press("r21-pp2-p1\rr21-pp2-p10\r\rr21 pp2{take_out}")
+  expect desk.says("Type one end of a jumper in the plan.") and desk.plan().size == 4
+}
+
+test "Ctrl-X tells rack 2 from rack 12 of hall 2" {
+  var desk = Desk.new()
+  desk.app = App.new(hall_two(), "new.txt")
+  desk.press("DC1-HALL2-R12-PP3-P7\rDC1-HALL2-R12-PP2-P7\r\r")
+  desk.press("DC1-HALL2-R2-PP3-P8\rDC1-HALL2-R12-PP3-P8\r\r")
+  desk.press("r2 pp3 p7{take_out}")
+  expect desk.says("Type one end of a jumper in the plan.")
+  desk.press("{clear}r2 pp3 p8{take_out}")
+  expect desk.says("Took out DC1-HALL2-R2-PP3-P8 to DC1-HALL2-R12-PP3-P8.")
+  expect desk.screen.contains("Plan: 1 jumper")
+}
+
+test "Ctrl-X takes out nothing for a rack that the room doesn't have" {
+  var desk = Desk.new()
+  desk.press("R21-PP2-P1\rR13-PP1-P3\r\r{each("r2 pp1", "r2 p1")}{take_out}")
   expect desk.says("Type one end of a jumper in the plan.") and desk.plan().size == 4
 }
 

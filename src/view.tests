@@ -4,7 +4,7 @@ import extra/tui { Frame }
 import ./other_orders { OtherOrder }
 import ./plan_file
 import ./room { Room }
-import ./sample { example_text, monday, plan_text, room_of, sample_room }
+import ./sample { example_text, hall_two, monday, plan_text, room_of, sample_room }
 
 const down = "\x1b[B"
 const escape = "\x1b"
@@ -290,6 +290,23 @@ test "text that points only at lit ports names the first of them" {
   var desk = Desk.in_room(room_of([("R1-PP2", "P1 P2", "P1 P2"), ("R1-PP12", "P1", "")]))
   desk.expect_refused("r1 pp2", "R1-PP2-P1 is already lit.")
   expect desk.listed() == ["R1-PP12-P1"]
+}
+
+test "a lit port in rack 2 isn't mistaken for one in rack 12 of hall 2" {
+  var desk = Desk.in_room(hall_two())
+  desk.expect_refused(each("r2 pp3 p7", "r2 p7", "h2 r2 7"), "DC1-HALL2-R2-PP3-P7 is already lit.")
+}
+
+test "rack 1 is R01, and not R10" {
+  room = room_of([("DC1-HALL2-R01-PP3", "P7", ""), ("DC1-HALL2-R10-PP3", "P7", "")])
+  var desk = Desk.in_room(room, (120, 24))
+  desk.expect_chosen("r1 pp3 p7", "DC1-HALL2-R01-PP3-P7")
+}
+
+test "a panel's number isn't taken from a port's" {
+  room = room_of([("R1-PP2", "P1 P2", "P1 P2"), ("R1-PP1", "P2", ""), ("R10-PP1", "P2", "")])
+  var desk = Desk.in_room(room)
+  desk.expect_refused("r1 pp2", "R1-PP2-P1 is already lit.")
 }
 
 test "text that points at no port takes the top row" {
