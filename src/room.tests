@@ -1,4 +1,5 @@
 import random
+import ./pointing { model_pointed_at }
 import ./sample { sample_room }
 
 fn found(room: Room, typed: Str) -> List<Text> {
@@ -95,6 +96,55 @@ test "typing a port's rack, panel and number puts it first, in any room" (seed: 
     for typed in ["r{rack} pp{panel} {port}", "r{rack}pp{panel}p{port}", "{rack} {panel} {port}"] {
       expect found(room, typed)[0] == labels[at]
     }
+  }
+}
+
+fn one_of<T: Copy>(edit rng: random.Rng, choices: [T]) -> T { choices[rng.below(choices.size)] }
+
+test "text never points at another hall, rack, panel or port than the one that it names" (
+  seed: u64,
+) {
+  var rng = random.new(seed), places = Map<Text, List<Int>>()
+  digits = 1 + rng.below(2)
+  for _ in 0..150 {
+    place = List.filled_by(4, _ => one_of(edit rng, place_numbers))
+    n = place.map(number => number.zero_pad(digits))
+    places["DC1-HALL{n[0]}-R{n[1]}-PP{n[2]}-P{n[3]}"] = place
+  }
+
+  room = room_with(places.keys())
+  for _ in 0..20 {
+    // A port is named only after its panel, since "p2" by itself could mean PP2.
+    named = one_of<List<Size>>(edit rng, [[0], [1], [2], [0, 2], [1, 2], [1, 2, 3], [0, 1, 2, 3]])
+    wanted = List.filled_by(4, _ => one_of(edit rng, place_numbers))
+    fragments = named.map(at => "{["h", "r", "pp", "p"][at]}{wanted[at]}")
+    meant = places.keys().filter(label => named.all(at => places[label][at] == wanted[at]))
+    typed = fragments.join(one_of(edit rng, [" ", ""]))
+    expect pointed_at(room, typed).sorted() == meant.sorted()
+  }
+}
+
+// Returns up to this many letters, digits and separators, in any order at all.
+fn jumble(edit rng: random.Rng, most: Int) -> Text {
+  List
+    .filled_by(1 + rng.below(most), _ => one_of(edit rng, "aApp01122- ".char_list()))
+    .map(char => "{char}")
+    .join("")
+}
+
+test "text points at the labels that the plain model says, however odd they both are" (seed: u64) {
+  var rng = random.new(seed), by_key = Map<Text, Text>()
+  for _ in 0..60 {
+    label = "{jumble(edit rng, 8)}-{jumble(edit rng, 4)}"
+    by_key[label.trim().lower_ascii()] = label.trim()
+  }
+
+  labels = by_key.values()
+  room = room_with(labels)
+  for _ in 0..30 {
+    typed = jumble(edit rng, 6)
+    expect (typed, pointed_at(room, typed).sorted())
+      == (typed, model_pointed_at(labels, typed).sorted())
   }
 }
 

@@ -8,6 +8,7 @@ import ./generated { ModelJumper, ModelRoom, cells, model_mm }
 import ./order_reader
 import ./other_orders { OtherOrder }
 import ./plan_file
+import ./pointing { folded, model_pointed_at }
 import ./view
 
 with Fs, Disk, FileInfo, FileControl = FakeDisk.new()
@@ -146,8 +147,6 @@ fn numbers_in(text: Str) -> List<Int> {
   digits.words().map(number => number.to_int() else panic("the number is too long"))
 }
 
-fn folded(text: Str) -> Text { text.replace("É", "e").lower_ascii() }
-
 fn has_in_order<T: Equal + Copy>(items: [T], wanted: [T]) -> Bool {
   var matched = 0
   for item in items {
@@ -180,22 +179,8 @@ fn Model.offered(self) -> List<Text> {
   })
 }
 
-// The labels that pass the first of README.md's three tests that any label passes.
 fn Model.pointed_at(self) -> List<Text> {
-  labels = @room.ports.map(port => copy port.label)
-  typed = @typed.lower_ascii()
-  whole = labels.filter(label => label.lower_ascii() == typed.trim())
-  by_parts = labels.filter(label => {
-    label.lower_ascii().split('-').list().sorted() == typed.words().list().sorted()
-  })
-
-  by_numbers = labels.filter(label => {
-    not numbers_in(typed).is_empty()
-      and has_in_order(folded(label).bytes, folded(typed).replace(" ", "").bytes)
-      and has_in_order(numbers_in(label), numbers_in(typed))
-  })
-
-  [whole, by_parts, by_numbers].first_where(passed => not passed.is_empty()) else []
+  model_pointed_at(@room.ports.map(port => copy port.label), @typed)
 }
 
 fn Model.warning(self) -> Text? {
