@@ -17,9 +17,12 @@
 11. Every work order that the console writes can be read back, whatever its labels.
 12. Taking out or putting back a jumper changes no other jumper, and the others keep their order, on the screen and in the work order.
 13. A jumper that's put back has the From, To, length and route that it had.
+14. Text never points at a port by taking a typed number from another number's digits, or by joining typed letters to a number further on.
 
 ## Other rules
-- The ports that the text points at are listed first. Next come those that have the typed fragments in order, led by those that have each typed number whole, so `pp1 2` finds PP1-P2 or PP01-P02 before PP12. With nothing typed, ports are in the plan file's order.
+- The ports that the text points at are listed first. Next come those that have the typed fragments in order, led by those that have each typed number whole somewhere, so `pp1 2` finds PP1-P2 or PP01-P02 before PP12. With nothing typed, ports are in the plan file's order.
+- In README.md's third test, letters that are typed between two numbers go with the second, so `r21p5` points at R21-PP2-P5. Those after the last go with it, so `p3a` doesn't point at PP3-P1A. What's on each side of a space or a dash isn't typed together.
+- In that test a label's leading zeros needn't be typed, but typed ones have to be there: `p07` doesn't point at P7.
 - A label that's wider than the list wraps onto more rows, and is never cut short there.
 - A long first end's label wraps across the whole terminal, but always leaves the list a row for one port. If that leaves it no row, the list's title has as much of its end as fits.
 - The help wraps. On a terminal that's too low for it, it's cut short so that the list keeps a row for one port.

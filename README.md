@@ -53,7 +53,7 @@ Typed text *points at* certain ports, whether they can be offered or not. Of the
 
 1. The text is the port's whole label, as in `r12-pp3-p7`.
 2. Its fragments are exactly the parts between the label's dashes, in any order, as in `p7 r12 pp3`.
-3. It has at least one number, and the label has its fragments in order with each typed number whole, as in `12 3 7`. P07 has the number 7, but P17 doesn't.
+3. It has at least one number, and the label has its fragments in order, as in `12 3 7`. Each typed number must be a whole number of the label at the place where it matches. Letters and a number that are typed together match only with no other number in between. So `r2` points at R2, R02 and Rack 2, but not at R12 or R12-PP2, and `pp3` doesn't point at PP1-P3.
 
 If any port that it points at can be offered, one of those is on the top row. If none can, the screen says why, naming the first in the plan file's order, and Enter on the top row refuses. You can still take a port from a lower row.
 
@@ -94,7 +94,7 @@ For any plan file that's accepted, any work orders that are read, and any choosi
 - **The work order's rows are the plan's jumpers,** one each and in order, with their own labels, lengths and routes. Its stock list has each length that's used once, with the number of jumpers of that length.
 - **A write saves the current plan's order,** and the session counts it as written just when the save has succeeded. After a write or a reopening, a plan with any other jumpers counts as not written. In a new order that hasn't been written yet, that's only tested. Nothing else in the program changes a file.
 
-**Which port a label or your text means is only tested.** The proofs about the top row, taking out, reserved ports and reopening all assume that the right port was found. Fragments can point at the wrong port today, as REVIEWS.md shows.
+**Which port a label or your text means is only tested.** The proofs about the top row, taking out, reserved ports and reopening all assume that the right port was found.
 
 These proofs rely on the claims of Stet's libraries, including its JSON reader and its graph search. They're about calls that return, so they don't rule out a panic or a hang. They don't cover the command line, the screen and its keys, the layout of the work order or the disk.
 
@@ -107,7 +107,7 @@ Each work order that's read is laid out again, and is refused unless that gives 
 - That a valid plan file is accepted, and that a malformed one is refused. Clashing labels and stray lit ports are tried on generated files.
 - Finding a port by its whole label, in any case, whether that's typed or read from a work order.
 - Matching, ranking and highlighting labels by their fragments.
-- Which ports fragments point at, and the words of the warning. Generated sessions aim at ports in many spellings, and are compared with a plain model.
+- Which ports fragments point at, and the words of the warning. Generated sessions aim at ports in many spellings, and are compared with a plain model, as are jumbled texts and labels. Halls, racks, panels and ports are named in generated rooms where their numbers overlap.
 - The screen and its keys: that the row drawn as selected is the port that Enter takes, and that the jumper shown is the one accepted and written. Generated sessions in generated rooms are compared with a plain model after every step, and then replayed with all their keys sent at once. Quitting is tried on fixed sessions.
 - Ctrl-X and Ctrl-R on the screen: what they say, and that they do nothing while a proposal, the question about quitting or the list of changes is open. The help is tried at 80 by 24.
 - Showing the first end, with generated labels on terminals of many sizes.

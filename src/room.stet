@@ -2,6 +2,7 @@
 import idmap { Id, NamedIdMap }
 import unicode
 import extra/fuzzy
+import ./fragments { Fragments, query }
 import ./stock { Length, Millimetres }
 import ./trays { Tray, Trays }
 
@@ -78,7 +79,7 @@ pub fn Room.search(self, typed: Str) -> Matches {
   } else {
     // "a 2 1" has the parts of both A-1-2 and A-2-1, and the ranking knows which is likelier.
     with_parts = @with_parts(typed).sorted_by(port => ranked.position(port) else ranked.size)
-    if with_parts.is_empty() { with_numbers } else { with_parts }
+    if with_parts.is_empty() { @with_fragments(typed, with_numbers) } else { with_parts }
   }
 
   meant = Set.of(pointed_at)
@@ -100,8 +101,13 @@ fn Room.with_parts(self, typed: Str) -> List<PortId> {
   })
 }
 
+fn Room.with_fragments(self, typed: Str, among: [PortId]) -> List<PortId> {
+  wanted = Fragments.new(typed)
+  among.filter(port => wanted.are_in(@label(port)))
+}
+
 // Returns every match, with the best first, and then just those that have the fragments in order
-// and each typed number whole. If no number is typed, there are none of those.
+// and each typed number somewhere. If no number is typed, there are none of those.
 //
 // Fragments may match in any order, and may share letters, so "r12 pp3 12" matches every port of
 // R12-PP3. The labels that have the fragments one after another are the ones that were meant.
@@ -148,6 +154,3 @@ pub fn matched_offsets(label: Str, typed: Str) -> List<Size> {
 }
 
 fn ordered_query(typed: Str) -> fuzzy.Query { query(typed.replace(" ", "")) }
-
-// With a capital in it, a query would match by case, and "R12 pp3" would find nothing.
-fn query(typed: Str) -> fuzzy.Query { fuzzy.query(unicode.lower_simple(typed)) }

@@ -76,6 +76,42 @@ test "text with no number points only at a label that it spells out" {
   expect pointed_at(room, each("", " ", "mdf", "mdfa")).is_empty()
 }
 
+test "a typed number is a whole number of the label, with no other between it and its letters" {
+  room = room_with(["R2-A", "R02-A", "Rack 2-A", "R12-A", "R12-PP2", "PP1-P3"])
+  expect pointed_at(room, "r2").sorted() == ["R02-A", "R2-A", "Rack 2-A"]
+  expect pointed_at(room, "pp3").is_empty()
+  expect pointed_at(room, each("pp 3", "pp-3")) == ["PP1-P3"]
+}
+
+test "letters go with the number after them, or else with the one before" {
+  room = room_with(["R21-PP2-P5", "R1-PP3-P1A", "R1-PP3-P3A"])
+  expect pointed_at(room, "r21p5") == ["R21-PP2-P5"]
+  expect pointed_at(room, each("p3a", "3a")) == ["R1-PP3-P3A"]
+}
+
+test "a typed leading zero isn't taken from another number" {
+  expect pointed_at(room_with(["PP10-P7", "PP10-P07"]), "p07") == ["PP10-P07"]
+}
+
+test "letters beside a number match in any case and script, with or without their accents" {
+  (panel, typed) = each(
+    ("ÉTAGE", "etage"),
+    ("Su\u{308}d", "SÜD"),
+    ("Øst", "ost"),
+    ("СТОЙКА", "стойка"),
+    (unicode.nfd("랙"), "랙"),
+  )
+  room = room_with(["{panel}2-P1", "{panel}12-P2"])
+  expect pointed_at(room, "{typed}2") == ["{panel}2-P1"]
+  expect pointed_at(room, "{typed} 12") == ["{panel}12-P2"]
+}
+
+test "only 0 to 9 are digits" {
+  room = room_with(["R1-P7", "R1-P７", "R1-P１７"])
+  expect pointed_at(room, "1 7") == ["R1-P7"]
+  expect pointed_at(room, "1 ７").sorted() == ["R1-P１７", "R1-P７"]
+}
+
 // One of these numbers often begins another, or is two others run together.
 const place_numbers: List<Int> = [1, 2, 10, 11, 12, 21, 112]
 
