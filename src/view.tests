@@ -309,6 +309,37 @@ test "a panel's number isn't taken from a port's" {
   desk.expect_refused("r1 pp2", "R1-PP2-P1 is already lit.")
 }
 
+fn bare_numbers() -> Room {
+  room_of([("A-1", "2", "2"), ("A-2", "1", ""), ("Rack 12-PP3", "P7 P17", "P7")])
+}
+
+test "all of a lit port's parts in order aren't taken for the same parts in another order" {
+  var desk = Desk.in_room(bare_numbers())
+  desk.expect_refused("a 1 2", "A-1-2 is already lit.")
+}
+
+test "the free port with the same parts is chosen in its own order, or in one that no label has" {
+  var desk = Desk.in_room(bare_numbers())
+  desk.expect_chosen(each("a 2 1", "2 1 a"), "A-2-1")
+}
+
+test "a space separates a label's parts" {
+  var desk = Desk.in_room(bare_numbers())
+  desk.expect_refused("p7 rack 12 pp3", "Rack 12-PP3-P7 is already lit.")
+}
+
+test "a dash separates typed parts, so a rack isn't mistaken for one with a suffix" {
+  var desk = Desk.in_room(room_of([("R12-PP3", "P7", "P7"), ("R12A-PP3", "P7", "")]))
+  desk.expect_refused("r12-pp3 p7", "R12-PP3-P7 is already lit.")
+}
+
+test "parts that are typed with dashes may be in any order" {
+  var desk = Desk.in_room(example_room())
+  desk.expect_refused("p7 r12-pp3", "R12-PP3-P7 is already lit.")
+  _ = desk.press(escape)
+  desk.expect_chosen("p17-r12 pp3", "R12-PP3-P17")
+}
+
 test "text that points at no port takes the top row" {
   var desk = Desk.in_room(example_room())
   desk.expect_chosen("7 pp3 r12", "R12-PP3-P17")
