@@ -7,12 +7,18 @@ pub fn folded(text: Str) -> Text { text.replace("É", "e").lower_ascii() }
 pub fn model_pointed_at(labels: [Text], typed: Str) -> List<Text> {
   whole = labels.filter(label => label.lower_ascii() == typed.lower_ascii().trim())
   by_parts = labels.filter(label => {
-    label.lower_ascii().split('-').list().sorted() == typed.lower_ascii().words().list().sorted()
+    not parts(typed).is_empty() and parts(label).sorted() == parts(typed).sorted()
   })
+
+  in_order = by_parts.filter(label => parts(label) == parts(typed))
 
   wanted = typed_symbols(typed)
   by_numbers = labels.filter(label => has_number(symbols(typed)) and fits(symbols(label), wanted))
-  [whole, by_parts, by_numbers].first_where(passed => not passed.is_empty()) else []
+  [whole, in_order, by_parts, by_numbers].first_where(passed => not passed.is_empty()) else []
+}
+
+fn parts(text: Str) -> List<Text> {
+  text.lower_ascii().replace("-", " ").words().map(part => copy part)
 }
 
 // Splits text into whole numbers and single characters.

@@ -160,6 +160,42 @@ test "text never points at another hall, rack, panel or port than the one that i
   }
 }
 
+// Joins the parts in any way, and in any case.
+fn spelled(edit rng: random.Rng, parts: [Text]) -> Text {
+  var text = ""
+  for at, part in parts {
+    if at > 0 {
+      text.add(one_of(edit rng, ["-", "-", " ", " ", "  ", " - ", "--"]))
+    }
+
+    text.add(if rng.below(2) == 0 { part.lower_ascii() } else { copy part })
+  }
+
+  text
+}
+
+test "a label's parts in order point at it, and at no label with other parts or another order" (
+  seed: u64,
+) {
+  var rng = random.new(seed), room = room_with([]), parts_of = Map<Text, List<Text>>()
+  for _ in 0..80 {
+    parts =
+      List.filled_by(2 + rng.below(3), _ => one_of<Text>(edit rng, ["A", "1", "2", "1A", "01"]))
+    label = spelled(edit rng, parts)
+    room.add_port(Port { label, is_lit: false, tray_point: "A", drop_mm: 0 }) catch _ { continue }
+    parts_of[label] = parts
+  }
+
+  for label, parts in parts_of {
+    typed = spelled(edit rng, parts)
+    labels = pointed_at(room, typed)
+    expect labels.all(other => parts_of[other] == parts)
+
+    // The text may happen to be another's whole label.
+    expect labels.has(label) or labels.map(other => other.lower_ascii()) == [typed.lower_ascii()]
+  }
+}
+
 // Returns up to this many letters, digits and separators, in any order at all.
 fn jumble(edit rng: random.Rng, most: Int) -> Text {
   List
