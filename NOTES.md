@@ -18,6 +18,7 @@
 12. Taking out or putting back a jumper changes no other jumper, and the others keep their order, on the screen and in the work order.
 13. A jumper that's put back has the From, To, length and route that it had.
 14. Text never points at a port by taking a typed number from another number's digits, or by joining typed letters to a number further on.
+15. Text with all of a label's parts, in order, points at no label with other parts or another order.
 
 ## Other rules
 - The ports that the text points at are listed first. Next come those that have the typed fragments in order, led by those that have each typed number whole somewhere, so `pp1 2` finds PP1-P2 or PP01-P02 before PP12. With nothing typed, ports are in the plan file's order.

@@ -52,12 +52,12 @@ The console won't start if a reopened ORDER or an OTHER is missing, can't be rea
 Typed text *points at* certain ports, whether they can be offered or not. Of these three tests, which ignore case, the first that any port of the room passes decides which:
 
 1. The text is the port's whole label, as in `r12-pp3-p7`.
-2. Its fragments are exactly the parts between the label's dashes, in any order, as in `p7 r12 pp3`.
+2. It has exactly the label's parts, as in `r12-pp3 p7`. Dashes and spaces both separate parts, in your text and in a label. If any label has them in your order, the text points at those labels alone, so `a 1 2` points at A-1-2 and not at A-2-1. Otherwise any order will do, as in `p7 r12 pp3`.
 3. It has at least one number, and the label has its fragments in order, as in `12 3 7`. Each typed number must be a whole number of the label at the place where it matches. Letters and a number that are typed together match only with no other number in between. So `r2` points at R2, R02 and Rack 2, but not at R12 or R12-PP2, and `pp3` doesn't point at PP1-P3.
 
 If any port that it points at can be offered, one of those is on the top row. If none can, the screen says why, naming the first in the plan file's order, and Enter on the top row refuses. You can still take a port from a lower row.
 
-The console doesn't guess further. Loose text that also points at a free port takes the top row: in the example, `r12 p1` gives R12-PP1-P5 with no warning, though R12-PP1-P1 is lit. Text that points at no port takes the top row too, so `7 pp3 r12` gives R12-PP3-P17. Even all of a label's parts can point at two ports, as `a 1 2` does at A-1-2 and A-2-1. To be sure of a port, type its whole label, with the dashes.
+The console doesn't guess further. Loose text that also points at a free port takes the top row: in the example, `r12 p1` gives R12-PP1-P5 with no warning, though R12-PP1-P1 is lit. Text that points at no port takes the top row too, so `7 pp3 r12` gives R12-PP3-P17. Parts that are out of order can point at two ports, as `2 1 a` does at A-1-2 and A-2-1. To be sure of a port, type its whole label, with the dashes.
 
 ## The plan file
 ```json
@@ -107,7 +107,7 @@ Each work order that's read is laid out again, and is refused unless that gives 
 - That a valid plan file is accepted, and that a malformed one is refused. Clashing labels and stray lit ports are tried on generated files.
 - Finding a port by its whole label, in any case, whether that's typed or read from a work order.
 - Matching, ranking and highlighting labels by their fragments.
-- Which ports fragments point at, and the words of the warning. Generated sessions aim at ports in many spellings, and are compared with a plain model, as are jumbled texts and labels. Halls, racks, panels and ports are named in generated rooms where their numbers overlap.
+- Which ports fragments point at, and the words of the warning. Generated sessions aim at ports in many spellings, and are compared with a plain model, as are jumbled texts and labels. Halls, racks, panels and ports are named in generated rooms where their numbers overlap, and a label's parts are typed in rooms where other labels have the same ones.
 - The screen and its keys: that the row drawn as selected is the port that Enter takes, and that the jumper shown is the one accepted and written. Generated sessions in generated rooms are compared with a plain model after every step, and then replayed with all their keys sent at once. Quitting is tried on fixed sessions.
 - Ctrl-X and Ctrl-R on the screen: what they say, and that they do nothing while a proposal, the question about quitting or the list of changes is open. The help is tried at 80 by 24.
 - Showing the first end, with generated labels on terminals of many sizes.

@@ -77,7 +77,7 @@ pub fn Room.search(self, typed: Str) -> Matches {
   pointed_at: List<PortId> = if @find(typed) is some(named) {
     [named]
   } else {
-    // "a 2 1" has the parts of both A-1-2 and A-2-1, and the ranking knows which is likelier.
+    // If several labels have the typed parts, the ranking knows which is likelier.
     with_parts = @with_parts(typed).sorted_by(port => ranked.position(port) else ranked.size)
     if with_parts.is_empty() { @with_fragments(typed, with_numbers) } else { with_parts }
   }
@@ -86,19 +86,31 @@ pub fn Room.search(self, typed: Str) -> Matches {
   Matches { pointed_at, similar: ranked.into_list().filter(port => not meant.has(port)) }
 }
 
-// Returns the ports whose labels' parts are exactly the typed fragments, in any order and case.
+// Returns the ports whose labels have exactly the typed parts, in any case. If some have them in
+// the typed order, it returns just those.
 fn Room.with_parts(self, typed: Str) -> List<PortId> {
   key = unicode.name_key(typed)
-  fragments = key.words().list().sorted()
-  size = fragments.join("-").size
-  @ports.by_id.ids().filter(port => {
+  wanted = parts(key)
+  if wanted.is_empty() { return [] }
+
+  sorted = wanted.sorted()
+  least_size = wanted.join("-").size
+  in_any_order = @ports.by_id.ids().filter(port => {
     label = @ports.name_of(port)
 
     // The first two tests are for speed: they rule out most labels without making a list.
-    label.size == size
-      and label.split('-').all(part => fragments.has(part))
-      and label.split('-').list().sorted() == fragments
+    label.size >= least_size
+      and label.split('-').all(piece => piece.words().all(part => wanted.has(part)))
+      and parts(label).sorted() == sorted
   })
+
+  in_order = in_any_order.filter(port => parts(@ports.name_of(port)) == wanted)
+  if in_order.is_empty() { in_any_order } else { in_order }
+}
+
+// Dashes and spaces both separate parts.
+fn parts(text: Str) -> List<Str> {
+  text.split('-').list().flat_map(piece => piece.words().list())
 }
 
 fn Room.with_fragments(self, typed: Str, among: [PortId]) -> List<PortId> {

@@ -56,11 +56,22 @@ test "a space keeps two numbers apart" {
   expect found(room, "r1 pp11 1")[0] == "R1-PP11-P1"
 }
 
-test "fragments point at the labels with just those parts, and first at one in the typed order" {
+test "fragments point at the labels with just those parts, in the typed order if any has it" {
   room = room_with(["A-1-2", "A-2-1", "A-2-2", "A-2-1-1", "A-2-01"])
-  expect pointed_at(room, "a 2 1") == ["A-2-1", "A-1-2"]
+  expect pointed_at(room, "a 2 1") == ["A-2-1"]
+  expect pointed_at(room, "2 1 a").sorted() == ["A-1-2", "A-2-1"]
   expect pointed_at(room, " 1  A 1 2") == ["A-2-1-1"]
   expect pointed_at(room, "a-2-1") == ["A-2-1"]
+}
+
+test "parts in order point at every label that has them, unless the text is one's whole label" {
+  room = room_with(["A-1-2", "A 1-2", "A-2-1"])
+  expect pointed_at(room, "a 1 2").sorted() == ["A 1-2", "A-1-2"]
+  expect pointed_at(room, "a 1-2") == ["A 1-2"]
+}
+
+test "text with no parts doesn't point at a label that has none" {
+  expect pointed_at(room_with(["---"]), each("", " ", "-")).is_empty()
 }
 
 test "a label's parts are compared as a whole label is: in any case, but with their accents" {
@@ -231,14 +242,17 @@ fn has_in_order(label: Str, fragment: Str) -> Bool {
   matched == fragment.size
 }
 
-test "a port is found once if it has each fragment's letters in order, or else not at all" (
+test "a port is found once if it's pointed at or has each fragment's letters, or else not at all" (
   keys: List<Key>,
 ) {
   room = sample_room()
   var typed = ""
   for key in keys {
     typed.push("rp12- "[Int(key)])
-    expected = room.labels.filter(label => typed.words().all(word => has_in_order(label, word)))
+    meant = model_pointed_at(room.labels, typed)
+    expected = room.labels.filter(
+      label => meant.has(label) or typed.words().all(word => has_in_order(label, word))
+    )
     expect found(room, typed).sorted() == expected.sorted()
   }
 }

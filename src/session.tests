@@ -173,9 +173,10 @@ fn Model.can_choose(self, label: Str) -> Bool {
 }
 
 fn Model.offered(self) -> List<Text> {
+  pointed_at = @pointed_at()
   @room.ports.map(port => copy port.label).filter(label => {
-    @can_choose(label)
-      and folded(@typed).words().all(word => has_in_order(folded(label).bytes, word.bytes))
+    is_similar = folded(@typed).words().all(word => has_in_order(folded(label).bytes, word.bytes))
+    @can_choose(label) and (is_similar or pointed_at.has(label))
   })
 }
 
