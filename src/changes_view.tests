@@ -8,6 +8,7 @@ import ./view
 import ./work_order { WorkOrder }
 
 const down = "\x1b[B"
+const escape = "\x1b"
 const page_down = "\x1b[6~"
 
 with Fs, Disk, FileInfo, FileControl = FakeDisk.new()
@@ -99,6 +100,14 @@ test "jumpers that are cut off, reserved or gone are listed as dropped" {
     "3. R11-PP1-P3 to R12-PP1-P5",
     "Dropped: R11-PP1-P3 is no longer in the room.",
   ]
+}
+
+test "the list stays up after Enter, and its help says that Esc goes on" {
+  var desk = Desk.new(example_text().replace(`["P11",`, `["P6", "P11",`))
+  screen = desk.press("\r\r\x13")
+  expect listed(screen).has("Dropped: R23-PP1-P6 is lit.") and Fs.files["mon.txt"] == monday_text
+  expect screen.lines().last() == "escape go on  ctrl+q quit"
+  expect desk.press(escape).contains("Plan: 2 jumpers, not written")
 }
 
 test "at the list, no other key changes anything, and Ctrl-Q quits without asking" {

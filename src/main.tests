@@ -253,6 +253,15 @@ test "after an undo and another jumper, the order is what a single session would
   expect Fs.files["mon.txt"].contains("3  R13-PP1-P3   MDF-PP1-P4  10,000 mm")
 }
 
+test "stray Enters leave the list up, so Ctrl-S can't drop a jumper unseen" {
+  start_with_monday("room.json mon.txt --reopen")
+  put_file("room.json", example_text().replace(`["P11",`, `["P6", "P11",`))
+  Stdin.after(1s, "\r\r{write}")
+  Stdin.after(2s, quit)
+  expect main() == 0 and Fs.files["mon.txt"] == monday_text
+  expect has_shown("Dropped: R23-PP1-P6 is lit.") and not has_shown("First end")
+}
+
 fn start_with_more_slack() {
   start_with_monday("room.json mon.txt --reopen")
   put_file("room.json", example_text().replace(`"slack_mm": 300`, `"slack_mm": 400`))
