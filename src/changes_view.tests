@@ -120,6 +120,18 @@ test "at the list, no other key changes anything, and Ctrl-Q quits without askin
   expect desk.session.has_quit() and Fs.files["mon.txt"] == monday_text
 }
 
+// Ctrl-C and Ctrl-Q end the session, and Esc goes on.
+type StrayKey = u8 where it < 128 and it != 0x03 and it != 0x11 and it != 0x1b
+
+test "whatever is typed before Esc, the list stays up and the order keeps its jumpers" (
+  keys: List<StrayKey>,
+) {
+  var desk = Desk.new(example_text().replace(`["P11",`, `["P6", "P11",`))
+  before = desk.press("")
+  expect desk.press("{keys.map(key => "{Char(key)}").join("")}\x13") == before
+  expect Fs.files["mon.txt"] == monday_text
+}
+
 // Returns words that are numbered, so that no two rows of the list are alike.
 fn numbered_words(prefix: Str, count: Int, separator: Str) -> Text {
   List.filled_by(count, at => "{prefix}w{at}東").join(separator)
