@@ -40,7 +40,7 @@ The command line is `PLAN ORDER [OTHER ...]`, with the option `--reopen`. This a
 
 **With `--reopen`,** your plan starts with ORDER's jumpers, and they're like any that you accepted. Each is worked out afresh from today's plan file. It's dropped if an end has left the room, is lit or is reserved, or if the pair would now be refused. Otherwise it gets today's route, and the shortest stock jumper that reaches today.
 
-If any jumper is dropped, or has a new length, tray path or route, the screen first lists those. Up, Down, Page Up and Page Down scroll the list, Enter goes on to picking, and Ctrl-Q quits. The file stays as it is until you write. That replaces it with the whole plan, and is refused if someone has changed it since you opened it.
+If any jumper is dropped, or has a new length, tray path or route, the screen first lists those. Up, Down, Page Up and Page Down scroll the list, Esc goes on to picking, and Ctrl-Q quits. Enter does nothing there. The file stays as it is until you write. That replaces it with the whole plan, and is refused if someone has changed it since you opened it.
 
 **Each OTHER** is a work order that hasn't been patched yet. Both ends of its jumpers are reserved, so they aren't offered, and typing one tells you which order has it. ORDER itself is skipped among them.
 
@@ -113,7 +113,7 @@ Each work order that's read is laid out again, and is refused unless that gives 
 - Showing the first end, with generated labels on terminals of many sizes.
 - Laying out the work order's heading and tables as text, which is read back in generated rooms.
 - That every work order can be read back, with generated names that have runs of spaces, wide or invisible letters, or text that looks like a length.
-- The list after reopening: its words and values, against a plain model in generated rooms that have changed, and that all of a long one can be read at 80 by 24.
+- The list after reopening: its words and values, against a plain model in generated rooms that have changed, that all of a long one can be read at 80 by 24, and that it stays up until Esc.
 - Saving the work order: with a failing disk, a power cut, two sessions at once, and another program that makes the file first.
 - Starting and stopping: opening the files that the command line names, skipping ORDER among the OTHERs, refusing a work order that couldn't be read or written, the exit codes, and printing a plan that wasn't written.
 - The built program, on a terminal, in a room of 96,000 ports, with an order of 36,000 jumpers.

@@ -16,7 +16,9 @@ pub fn show(edit app: App) {
   })
 
   ui.label("Up, Down, Page Up and Page Down scroll the list.", style: Style { dim: true })
-  if ui.is_pressed(:enter, help: "go on") { app.start_picking() }
+
+  // This isn't Enter, since a second one at the end of the command would hide the list unread.
+  if ui.is_pressed(:escape, help: "go on") { app.start_picking() }
   if ui.is_pressed(:char('q'), mods: :ctrl, help: "quit") { ui.quit() }
 
   // Left alone, Ctrl-Z would suspend the program for someone who meant to undo.

@@ -48,7 +48,7 @@ test "with nothing to list, it goes straight to picking, and is written unless t
   expect screen.contains("147 free ports") and screen.contains(title)
 }
 
-test "new lengths are listed, and Enter goes on to picking and takes no port" {
+test "new lengths are listed, and Esc goes on to picking" {
   var desk = Desk.new(with_slack(400))
   expect listed(desk.press("")) == [
     "2. R13-PP1-P2 to R23-PP1-P6",
@@ -57,7 +57,7 @@ test "new lengths are listed, and Enter goes on to picking and takes no port" {
     "Jumper: was 2,000 mm, now 3,000 mm",
   ]
 
-  screen = desk.press("\r")
+  screen = desk.press(escape)
   expect screen.contains("Plan: 3 jumpers, not written") and screen.contains("First end")
   expect desk.press("r13 pp1 p3\r").contains("Second end, from R13-PP1-P3")
 }
@@ -82,7 +82,7 @@ test "jumpers that are too short or lit are listed as dropped, and their free en
     "Dropped: R23-PP1-P6 is lit.",
   ]
 
-  screen = desk.press("\r")
+  screen = desk.press(escape)
   expect screen.contains("Plan: 1 jumper, not") and screen.contains("R11-PP1-P3 to R12-PP1-P5")
   expect desk.press("r13 pp1 p2\r").contains("Second end, from R13-PP1-P2")
 }
@@ -113,7 +113,7 @@ test "the list stays up after Enter, and its help says that Esc goes on" {
 test "at the list, no other key changes anything, and Ctrl-Q quits without asking" {
   var desk = Desk.new(with_slack(400))
   before = desk.press("")
-  expect desk.press(each("\x13", "\x1a", "\x18", "\x12", "\x1b", "\t", "r12 ", "w")) == before
+  expect desk.press(each("\x13", "\x1a", "\x18", "\x12", "\r", "\t", "r12 ", "w")) == before
   expect desk.app.picker.plan.jumpers.size == 3 and not desk.session.has_quit()
 
   _ = desk.press("\x11")
@@ -176,7 +176,7 @@ test "all of a list can be read at 80 by 24, however many and however tall its j
 test "the list can be drawn on a screen of any size" (columns: u8, rows: u8) {
   var desk = Desk.new(with_slack(400))
   desk.session.resize((Int(columns), Int(rows)))
-  _ = desk.press("{page_down}\r")
+  _ = desk.press("{page_down}{escape}")
   expect desk.app.is_picking()
 }
 

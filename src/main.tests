@@ -5,6 +5,8 @@ import system { FakeDisk, FakeEnv, FakeLog, FakeStdin, FakeStdout }
 import unix { FakeTerminal }
 import ./sample { example_text, monday_text, plan_text, plan_with }
 
+// This has to be sent by itself, or it would be read as Alt with the next key.
+const escape = "\x1b"
 const quit = "\x11"
 const write = "\x13"
 const add_jumper = "r1 p2\rr2-\r\r"
@@ -269,18 +271,20 @@ fn start_with_more_slack() {
 
 test "with more slack, the order that's written takes longer jumpers from stock" {
   start_with_more_slack()
-  Stdin.after(1s, "\r{write}{quit}")
+  Stdin.after(1s, escape)
+  Stdin.after(2s, "{write}{quit}")
   expect main() == 0 and has_shown("was 5,000 mm, now 7,000 mm")
   expect Fs.files["mon.txt"].ends_with("Take from stock\n1 x  3,000 mm\n2 x  7,000 mm\n")
 }
 
 test "a reopened plan that isn't written is printed, unless the session ends at the list" {
   start_with_more_slack()
-  (keys, exit_code, is_printed) =
-    each((quit, 0, false), ("\x03", 130, false), ("\r\x11q", 0, true), ("\r\x03", 130, true))
-  Stdin.after(1s, keys)
+  (keys, exit_code, goes_on) =
+    each((quit, 0, false), ("\x03", 130, false), ("\x11q", 0, true), ("\x03", 130, true))
+  if goes_on { Stdin.after(1s, escape) }
+  Stdin.after(2s, keys)
   expect main() == exit_code and Fs.files["mon.txt"] == monday_text
-  expect has_shown("Take from stock") == is_printed
+  expect has_shown("Take from stock") == goes_on
 }
 
 test "a reopened order is skipped among the others, whose ports it then gives up" {
@@ -294,9 +298,10 @@ test "a reopened order is skipped among the others, whose ports it then gives up
   itself = each("./mon.txt", "mon.txt", "link.txt", "twin.txt")
   Env.arguments = ["room.json", "mon.txt", itself, "wed.txt", "--reopen"]
   Stdout.out = ""
-  Stdin.after(1s, "\r{redraw}")
-  Stdin.after(2s, "r23 pp1 p6\r{redraw}")
-  Stdin.after(3s, "{write}{quit}")
+  Stdin.after(1s, escape)
+  Stdin.after(2s, redraw)
+  Stdin.after(3s, "r23 pp1 p6\r{redraw}")
+  Stdin.after(4s, "{write}{quit}")
   expect main() == 0 and Fs.files["wed.txt"] == wednesday
   expect has_shown("written: 1 jumper") and has_shown("2. R13-PP1-P2 to R23-PP1-P6")
   expect has_shown("Dropped: R13-PP1-P2 is reserved by wed.txt.")

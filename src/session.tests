@@ -542,7 +542,7 @@ test "a reopened order's jumpers are each kept or listed, and then the session i
   expect is_listing == not rows.is_empty()
   model.expect_changes(rows, jumpers, found, today)
 
-  if is_listing { desk.session.send_keys("\r") }
+  if is_listing { desk.session.send_keys(Step.escape.keys()) }
   desk.session.resize(screen_size)
   model.expect_plan(desk.draw())
   _ = play(edit model, desk, seed, Manner.all[rng.below(Manner.all.size)])

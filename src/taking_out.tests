@@ -221,7 +221,8 @@ test "a jumper that reopening dropped can't be put back" {
   var desk = Desk.new()
   room = plan_file.parse(example_text().replace(`["P11",`, `["P6", "P11",`))
   desk.app = App.reopen(room, "mon.txt", monday())
-  desk.press("\r{put_back}")
+  desk.press(escape)
+  desk.press(put_back)
   expect desk.says("There's no jumper to put back.") and desk.plan() == [one, three]
 }
 

@@ -13,7 +13,7 @@ import termios
 
 RACKS, PANELS, PORTS = range(1, 201), range(1, 11), range(1, 49)
 WRITE, QUIT, REDRAW, UNDO, END = b"\x13", b"\x11", b"\x0c", b"\x1a", b"\x1b[F"
-TAKE_OUT, PUT_BACK = b"\x18", b"\x12"
+TAKE_OUT, PUT_BACK, ESCAPE = b"\x18", b"\x12", b"\x1b"
 
 with open("room.json", "w") as file:
     json.dump({
@@ -56,7 +56,8 @@ class Console:
 
     def press(self, keys, expected):
         # The program sends only the cells that change, so without a redraw a text may come in pieces.
-        os.write(self.keyboard, keys + REDRAW)
+        # But a key that comes straight after Esc is read as that key with Alt.
+        os.write(self.keyboard, keys if keys == ESCAPE else keys + REDRAW)
         drawn = b""
         while expected not in drawn:
             more = self.read()
@@ -107,8 +108,9 @@ with open("large.txt", "w") as file:
 
 with Console("--reopen", "room.json", "large.txt", os.path.abspath("large.txt"), "order.txt") as console:
     console.press(b"", b"was written: 36,000 jumpers")
-    console.press(END, b"Dropped: R200-PP10-P47 is reserved by order.txt.")
-    console.press(b"\r", b"Plan: 35,998 jumpers, not written")
+    console.press(b"\r\r" + WRITE + END, b"Dropped: R200-PP10-P47 is reserved by order.txt.")
+    console.press(ESCAPE, b"First end")
+    console.press(b"", b"Plan: 35,998 jumpers, not written")
     console.press(UNDO, b"Took back R199-PP10-P46 to R200-PP10-P46.")
     console.press(WRITE, b"Wrote the work order, with 35,997 jumpers.")
 
