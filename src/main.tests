@@ -151,6 +151,35 @@ fn start_with_monday(command_line: Str) {
   Env.arguments = command_line.words().map(word => copy word)
 }
 
+// The example room, with one name for East on two of its trays and another on the tray to R23.
+fn with_east_as(usual: Str, other: Str) -> Text {
+  example_text()
+    .replace(`"East", "to": "R23"`, "\"{other}\", \"to\": \"R23\"")
+    .replace("East", usual)
+}
+
+test "it won't start if a tray point is spelled in two ways, and names both" {
+  start_with_monday("room.json tue.txt")
+  (usual, other) = each(("East", "east"), ("S\u{fc}d", "Su\u{308}d"))
+  put_file("room.json", with_east_as(usual, other))
+  Stdin.after(1s, quit)
+  expect main() == 1 and has_logged("\"{usual}\"") and has_logged("\"{other}\"")
+}
+
+test "it won't start if a panel spells its tray point differently from the trays" {
+  start_with_monday("room.json tue.txt")
+  put_file("room.json", example_text().replace(`"tray_point": "R23"`, `"tray_point": "r23"`))
+  Stdin.after(1s, quit)
+  expect main() == 1 and has_logged(`"R23"`) and has_logged(`"r23"`)
+}
+
+test "tray points that differ by an accent are different points" {
+  start_with_monday("room.json tue.txt")
+  put_file("room.json", with_east_as("Süd", "Sud"))
+  Stdin.after(1s, quit)
+  expect main() == 0
+}
+
 // Only the cells that change are sent, so without this a text may come in pieces.
 const redraw = "\x0c"
 
