@@ -41,6 +41,7 @@ fn is_name(text: Str) -> Bool {
 pub fn parse(text: Str) -> Room {
   claim if succeeds { describes(json.decode_strict<PlanFile>(text), result) }
   claim if succeeds { keeps_lit(json.decode_strict<PlanFile>(text), result) }
+  claim if succeeds { spells_points_one_way(json.decode_strict<PlanFile>(text)) }
 
   file = json.decode_strict<PlanFile>(text) catch e { fail Invalid { reason: "{e}" } }
   trays = file.trays.map(tray => Tray { from: tray.from, to: tray.to, length_mm: tray.length_mm })
@@ -127,6 +128,22 @@ spec fn PanelEntry.is_port(self, name: Text, port: Port) -> Bool {
     and port.is_lit == @lit.has(name)
     and port.tray_point == @tray_point
     and port.drop_mm == @drop_mm
+}
+
+// Whether names of tray points that would count as the same label are always the same point.
+spec fn spells_points_one_way(file: PlanFile) -> Bool {
+  every one: Text {
+    every other: Text {
+      if file.has_point(one) and file.has_point(other) {
+        one == other or unicode.name_key(one) != unicode.name_key(other)
+      }
+    }
+  }
+}
+
+spec fn PlanFile.has_point(self, name: Text) -> Bool {
+  (any tray in @trays { tray.from == name or tray.to == name })
+    or any panel in @panels { panel.tray_point == name }
 }
 
 // Whatever else the file says, a port that it calls lit doesn't turn up dark under the same label.

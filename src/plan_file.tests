@@ -124,3 +124,40 @@ test "a file is refused just when labels clash or a lit port is missing, and els
     expect parse(text) fails Invalid { .. }
   }
 }
+
+table PointName | text: Str    | key: Str {
+  upper         | "East"       | "east"
+  lower         | "east"       | "east"
+  composed      | "S\u{fc}d"   | "süd"
+  decomposed    | "Su\u{308}d" | "süd"
+  unaccented    | "Sud"        | "sud"
+  sharp         | "Straße"     | "strasse"
+  doubled       | "STRASSE"    | "strasse"
+}
+
+test "a file is refused just when it spells a tray point in two ways, and both are named" (
+  trays: Few<(PointName, PointName)>,
+  panels: Few<PointName>,
+) {
+  tray_entries = trays.map(((from, to)) => {
+    "\{\"from\": \"{from.text}\", \"to\": \"{to.text}\", \"length_mm\": 1}"
+  })
+
+  panel = SomePanel { name: :upper, drop_mm: 0, ports: [], also_lit: none }
+  panel_entries = panels.map(point => panel.json(point.text))
+  lists = "\"trays\": [{tray_entries.join(", ")}], \"panels\": [{panel_entries.join(", ")}]"
+  reason = {
+    _ = parse("\{\"slack_mm\": 0, \"stock_mm\": [], {lists}}")
+    ""
+  } catch e {
+    e.reason
+  }
+
+  points = trays.flat_map(((from, to)) => [from, to]) + panels
+  expect reason.is_empty() == not has_clash(points)
+  expect reason.is_empty() or has_clash(points.filter(point => reason.contains(point.text)))
+}
+
+fn has_clash(points: [PointName]) -> Bool {
+  points.any(one => points.any(other => one != other and one.key == other.key))
+}
