@@ -73,11 +73,14 @@ The console doesn't guess further. Loose text that also points at a free port ta
 ```
 Every field is required, and lengths are whole millimetres. A port's label is its panel's name, a dash and its own name. A tray joins two named points, in both directions. A panel's fiber meets the trays at its `tray_point`, after `drop_mm`.
 
+Spell each tray point in one way, on trays and panels alike. If two spellings would count as the same label, the console names both and won't start. That covers `East` and `east`, and the ü of Süd as one character and as two. **Other misspellings can't be told from real points.** With `Sud` for `Süd` on one tray, the trays don't join there, so a pair may get a longer route or be refused, with no warning about the name.
+
 The tray path is both drops and the shortest route along the trays. A jumper has to cover that, and `slack_mm` at each end. So R11-PP1-P2 to R12-PP3-P17 needs 400 + 600 + 650 + 2 × 300 = 2,250 mm, and gets a jumper of 3,000.
 
 ## What's proved
 For any plan file that's accepted, any work orders that are read, and any choosing, accepting, undoing, taking out and putting back:
 - **The room is the plan file's.** It has the file's trays, stock, slack and ports, and no others. Each port has its own panel's drop and tray point, and is lit just when that panel says so. No two ports share a label, and the session never changes the room.
+- **No tray point has two spellings** that would count as the same label.
 - **No port is offered that is lit, reserved, in the plan or the first end.** Every other port that the search finds is offered.
 - **A port is reserved just when one of the other orders has its label,** and is then in no jumper of the plan. If several orders have it, it's reserved by the first.
 - **If the text points at a port that can be offered, the top row is one that it points at.** If it points only at ports that can't be offered, the warning is about the first of them in the plan file.
@@ -104,7 +107,7 @@ Each write first reads the work order's file, and is refused unless that's missi
 Each work order that's read is laid out again, and is refused unless that gives exactly the same text and no port is in it twice. It's proved that no text is accepted without passing both checks.
 
 ## What's only tested
-- That a valid plan file is accepted, and that a malformed one is refused. Clashing labels and stray lit ports are tried on generated files.
+- That a valid plan file is accepted, and that a malformed one is refused. Clashing labels, stray lit ports and which spellings of tray points clash are tried on generated files.
 - Finding a port by its whole label, in any case, whether that's typed or read from a work order.
 - Matching, ranking and highlighting labels by their fragments.
 - Which ports fragments point at, and the words of the warning. Generated sessions aim at ports in many spellings, and are compared with a plain model, as are jumbled texts and labels. Halls, racks, panels and ports are named in generated rooms where their numbers overlap, and a label's parts are typed in rooms where other labels have the same ones.

@@ -44,6 +44,7 @@ pub fn parse(text: Str) -> Room {
   claim if succeeds { spells_points_one_way(json.decode_strict<PlanFile>(text)) }
 
   file = json.decode_strict<PlanFile>(text) catch e { fail Invalid { reason: "{e}" } }
+  check_spellings(file)
   trays = file.trays.map(tray => Tray { from: tray.from, to: tray.to, length_mm: tray.length_mm })
   var room = Room.new(trays, file.stock_mm, file.slack_mm)
   for at, panel in file.panels {
@@ -55,6 +56,27 @@ pub fn parse(text: Str) -> Room {
 
   proof no_lit_port_is_dark(file, room)
   room
+}
+
+// Two spellings would be two points, and a jumper would go the long way round the gap between them.
+fn check_spellings(file: PlanFile) {
+  claim if succeeds { spells_points_one_way(file) }
+
+  points = file.trays.map(tray => tray.from)
+    + file.trays.map(tray => tray.to)
+    + file.panels.map(panel => panel.tray_point)
+  var by_key = Map<Text, Text>()
+  for done, point in points {
+    invariant every seen in points[..done] { by_key.get(unicode.name_key(seen)) == seen }
+
+    known = by_key.get_or_insert(unicode.name_key(point), point)
+    if known != point {
+      both = "\"{known}\" and \"{point}\""
+      fail Invalid {
+        reason: "the tray points {both} differ only in case or in how they're encoded",
+      }
+    }
+  }
 }
 
 fn add_panel(edit room: Room, panel: PanelEntry) {
