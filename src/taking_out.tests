@@ -217,6 +217,32 @@ test "a jumper isn't put back if either end is in another, and nor is an earlier
   }
 }
 
+test "Ctrl-R passes over a jumper whose end is in another, and puts it back once that's free" {
+  var desk = Desk.new()
+  (moved, another) = ("R13-PP1-P2 to R21-PP2-P1", "R21-PP2-P1 to R21-PP2-P2")
+  desk.press("r11 pp1 p3{take_out}{clear}r13 pp1 p2{take_out}\rr21 pp2 p1\r\r{put_back}")
+  expect desk.says("Put back {three}.") and desk.plan() == [one, moved, three]
+  desk.press(put_back)
+  expect desk.says("Can't put back {two}: R13-PP1-P2 is already in the plan.")
+
+  desk.press("r21 pp2 p1{take_out}\rr21 pp2 p2\r\r{put_back}")
+  expect desk.says("Put back {two}.") and desk.plan() == [one, two, three, another]
+}
+
+test "Ctrl-R stops at a jumper with the first end, which then goes last in a plan that's too short" {
+  var desk = Desk.new()
+  desk.press("{undo}{undo}{undo}r12 pp3 p17\rr13 pp1 p2\r\rr11 pp1 p3\r{put_back}")
+  expect desk.says("Can't put back {three}: R11-PP1-P3 is the first end.")
+
+  desk.press(escape)
+  desk.press(put_back)
+  expect desk.says("Put back {three}.") and desk.plan() == ["R12-PP3-P17 to R13-PP1-P2", three]
+
+  // Both of the others are passed over, and the refusal is for the latest.
+  desk.press(put_back)
+  expect desk.says("Can't put back {one}: R12-PP3-P17 is already in the plan.")
+}
+
 test "a jumper that reopening dropped can't be put back" {
   var desk = Desk.new()
   room = plan_file.parse(example_text().replace(`["P11",`, `["P6", "P11",`))
