@@ -1,4 +1,5 @@
-import ./sample { sample_room }
+import random
+import ./sample { room_of, sample_room }
 
 fn Picker.label(self, port: PortId) -> Text { @plan.room.label(port) }
 
@@ -100,5 +101,45 @@ test "a session agrees with a plain model" (steps: List<Step>) {
     expect model.jumpers == picker.plan.jumpers.map(planned => {
       (picker.label(planned.first), picker.label(planned.second), Int(planned.length_mm))
     })
+  }
+}
+
+fn shares_a_port(one: Jumper, other: Jumper) -> Bool {
+  [one.first, one.second].any(port => port == other.first or port == other.second)
+}
+
+// With so few ports, a jumper that has left the plan soon has an end in another.
+test "Ctrl-R brings back the latest jumper whose ports are free, and forgets no other" (seed: u64) {
+  var rng = random.new(seed), picker = Picker.new(Plan.new(room_of([("A", "1 2 3 4 5 6 7 8", "")])))
+  var jumpers = List<Jumper>(), removed = List<(Size, Jumper)>()
+  for _ in 0..80 {
+    match rng.below(3) {
+      0 => if picker.offered.size >= 2 {
+        for _ in 0..2 { picker.choose(rng.below(picker.offered.size)) }
+        jumpers.push(picker.proposal else panic("any two ports can be joined"))
+        picker.accept()
+      }
+      1 => if not jumpers.is_empty() {
+        at = rng.below(jumpers.size)
+        picker.search(picker.label(jumpers[at].first))
+        _ = picker.take_out()
+        picker.go_back()
+        removed.push((at, jumpers.remove(at)))
+      }
+      else => {
+        free =
+          removed.find_last_where(((_, gone)) => not jumpers.any(kept => shares_a_port(kept, gone)))
+        if free is some(latest) {
+          (at, gone) = removed.remove(latest)
+          jumpers.insert(min(at, jumpers.size), gone)
+          expect picker.put_back() == gone
+        } else {
+          expect picker.put_back() fails _
+        }
+      }
+    }
+
+    expect picker.plan.jumpers == jumpers
+    expect picker.plan.removed.map(removal => (removal.position, removal.jumper)) == removed
   }
 }

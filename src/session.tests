@@ -239,15 +239,24 @@ fn Model.take_out(edit self) -> Text {
 }
 
 fn Model.put_back(edit self) -> Text {
-  (number, jumper) = @removed.pop() else return "There's no jumper to put back."
+  if @removed.is_empty() { return "There's no jumper to put back." }
+
+  ends = @jumpers.flat_map(jumper => [copy jumper.first, copy jumper.second])
+  var next = @removed.size - 1
+  for at, (_, jumper) in @removed {
+    if not ends.has(jumper.first) and not ends.has(jumper.second) { next = at }
+  }
+
+  (number, jumper) = copy @removed[next]
   for label in [copy jumper.first, copy jumper.second] {
     if not @can_choose(label) {
-      @removed.push((number, jumper))
       return "Can't put back {jumper.first} to {jumper.second}: {@why_taken(label)}"
     }
   }
 
-  @jumpers = @jumpers[..number - 1] + [copy jumper] + @jumpers[number - 1..]
+  _ = @removed.remove(next)
+  earlier = @jumpers.first_items(number - 1)
+  @jumpers = earlier + [copy jumper] + @jumpers[earlier.size..]
   "Put back {jumper.first} to {jumper.second}."
 }
 
