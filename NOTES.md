@@ -1,7 +1,7 @@
 # Notes
 
 ## Open questions
-1. Should Ctrl-R pass over a jumper whose port I've since used in another? It can't go back, by rule 4. Today Ctrl-R says so and doesn't forget it, so the ones that were taken out before it can't be reached, and have to be typed again. Taking the new jumper out doesn't help, since that one is then the first to go back.
+None.
 
 ## Rules that must always hold
 1. I'm never offered a port that is lit, that is in my plan already, or that I've just chosen as the first end.
@@ -19,6 +19,7 @@
 13. A jumper that's put back has the From, To, length and route that it had.
 14. Text never points at a port by taking a typed number from another number's digits, or by joining typed letters to a number further on.
 15. Text with all of a label's parts, in order, points at no label with other parts or another order.
+16. Ctrl-R forgets no jumper that it passes over, and never puts a port in two jumpers.
 
 ## Other rules
 - The ports that the text points at are listed first. Next come those that have the typed fragments in order, led by those that have each typed number whole somewhere, so `pp1 2` finds PP1-P2 or PP01-P02 before PP12. With nothing typed, ports are in the plan file's order.
@@ -33,7 +34,8 @@
 - Stock doesn't run out.
 - The plan file is read once, at the start, and is never changed. A work order doesn't light its ports, so a session that doesn't name that order offers them until someone marks them as lit.
 - A refused pair, or an undo, leaves the first end chosen.
-- Ctrl-R is refused while an end of its jumper is in another jumper or is the first end. The screen names the From if that's in the way, or else the To. The jumper stays the next to be put back.
+- When Ctrl-R is refused, the screen names the jumper's From if that's in the plan or is the first end, or else its To.
+- A jumper that has both the first end and an end in the plan is passed over.
 - Ctrl-R doesn't bring back a jumper that reopening dropped, or a proposal that was declined.
 - Taking out or putting back a jumper returns the selection to the top row. If the key is refused, the selection stays where it is.
 - A plan file is refused if it has an unknown or repeated field, two labels that differ at most in case, a lit port that its panel doesn't have, or a name that is empty, is unprintable, has an invisible character such as a zero-width space or joiner, or has a space at either end.

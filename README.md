@@ -15,7 +15,7 @@ Type `r12 pp3 17` and Enter, and then `r23 p5` and Enter. It proposes a 7,000 mm
 | Esc | Drops the proposal, or else the typed text, or else the first end |
 | Ctrl-Z | Takes back the plan's last jumper |
 | Ctrl-X | Takes out the jumper that you've typed one end of |
-| Ctrl-R | Puts back the jumper that you last took out or undid |
+| Ctrl-R | Puts back the latest jumper that you took out or undid, and that has no end in the plan |
 | Ctrl-S | Writes the work order |
 | Tab | Moves to the plan, to scroll it, and back |
 | Ctrl-Q | Quits, and asks first if there are changes to write |
@@ -29,9 +29,9 @@ The work order's file mustn't exist yet, unless you reopen it, and its folder ha
 ## Taking a jumper out, and putting it back
 Type either end of a jumper in your plan, so that your text points at just that port (see below), and press Ctrl-X. The jumper leaves the plan, the later ones move up, and its ports are free.
 
-Ctrl-R puts back the jumper that you last took out or undid in this session, with the number that it had. Press it again for the one before that, even if you've added jumpers or written the order since. Both keys leave your text and your first end alone.
+Ctrl-R puts back the jumper that you last took out or undid in this session, with the number that it had, or last if the plan is too short for that. Press it again for the one before that, even if you've added jumpers or written the order since. Both keys leave your text and your first end alone.
 
-Ctrl-R is refused, and says why, if an end of that jumper is your first end or is in another jumper. If it's your first end, drop that with Esc and try again. If it's in another jumper, it can't go back, and Ctrl-R doesn't pass over it to earlier ones.
+Ctrl-R passes over any jumper that has an end in your plan, and puts back the latest that hasn't. Those that it passes over are remembered in their order, and can go back once their ports are free. If it passes over them all, it says what's in the way of the latest. It's also refused if the jumper that would go back has your first end: drop that with Esc and try again.
 
 ## From one day to the next
 The command line is `PLAN ORDER [OTHER ...]`, with the option `--reopen`. This adds to Monday's order, and plans around all the others in its folder:
@@ -90,7 +90,7 @@ For any plan file that's accepted, any work orders that are read, and any choosi
 - **Choosing takes the selected port.** It's refused just when the list is empty, when no stock jumper joins the pair, or when you're on the top row and your text points only at ports that can't be offered.
 - **Accepting adds the proposed jumper** to the end of the plan. Undo removes the last one and no other, and frees its ports.
 - **Taking out removes a jumper just when the text points at exactly one port, and that's one of its ends.** Its ports are then free.
-- **Putting back restores the jumper that was last taken out or undone** and isn't back yet. It has the same number, ends, length and route as before. Putting back is refused just when there's no such jumper, or one of its ends is in the plan or is the first end. A session starts with nothing to put back, and forgets no jumper that has left the plan.
+- **Putting back restores the latest jumper that was taken out or undone, isn't back yet and has no end in the plan.** It has the same ends, length and route as before, and the same number, or goes last if the plan is too short. Putting back is refused just when there's no such jumper, or one of its ends is the first end. Those that are passed over are remembered in their order. A session starts with nothing to put back, and forgets no jumper that has left the plan.
 - **Taking out and putting back leave the rest alone:** the other jumpers, their order, your text and your first end. A refusal leaves the plan as it was. Nothing but accepting, undoing, taking out and putting back changes the plan.
 - **A reopened plan starts with just the order's jumpers that can be kept,** in order, with their From and To. The list of changes has just those that are dropped or have a new length, tray path or route, each with its number. A dropped jumper really has an end that's gone, lit or reserved, or ends that can't be joined, whichever the list says.
 - **A reopened plan starts as not written just when** its work order would differ from the order that was read.

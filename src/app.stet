@@ -210,8 +210,9 @@ pub fn App.put_back(edit self) {
   claim @picker.typed == old @picker.typed and @picker.first == old @picker.first
   claim (@notice is some(:done(_))) == (old @picker).can_put_back()
   claim if @notice is some(:done(_)) {
-    (old @picker.plan.removed).last() is some(next)
-      and (old @picker.plan).is_without(@picker.plan, next.position)
+    every at in 0..(old @picker.plan.removed).size {
+      if (old @picker.plan).is_next(at) { @picker.plan.has_put_back(old @picker.plan, at) }
+    }
   } else {
     identical(@picker, old @picker)
   }

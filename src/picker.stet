@@ -194,35 +194,38 @@ pub spec fn Picker.names(self, planned: Jumper) -> Bool {
   pointed_at.size == 1 and planned.has_end(pointed_at[0])
 }
 
-// Puts back the jumper that was last taken out or undone, and leaves the one that's being picked as
-// it is.
+// Puts back the latest removed jumper that has no end in the plan, and leaves the one that's being
+// picked as it is.
 pub fn Picker.put_back(edit self) -> Jumper {
   require @proposal is none
   claim @typed == old @typed and @first == old @first
   claim succeeds == (old self).can_put_back()
   claim if fails { identical(self, old self) }
   claim if succeeds {
-    (old @plan.removed).last() is some(next)
-      and result == next.jumper
-      and (old @plan).is_without(@plan, next.position)
+    every at, removal in old @plan.removed {
+      if (old @plan).is_next(at) {
+        result == removal.jumper and @plan.has_put_back(old @plan, at)
+      }
+    }
   }
 
-  latest = @plan.removed.last() else fail CannotPutBack.none_removed
-  for port in [latest.jumper.first, latest.jumper.second] {
-    if not @plan.is_free(port) or port == @first { fail CannotPutBack.in_use(latest.jumper, port) }
+  if @plan.removed.is_empty() { fail CannotPutBack.none_removed }
+
+  // If every jumper is passed over, the refusal is about the latest.
+  at = @plan.next_to_put_back() else (@plan.removed.size - 1)
+  next = @plan.removed[at].jumper
+  for port in [next.first, next.second] {
+    if not @plan.is_free(port) or port == @first { fail CannotPutBack.in_use(next, port) }
   }
 
-  jumper = @plan.put_back()
+  jumper = @plan.put_back(at)
   (@offered, @withheld) = offers(@plan, @first, @typed)
   jumper
 }
 
-// Whether there's a jumper to put back, with neither end in the plan or chosen as the first end.
+// Whether some removed jumper has no end in the plan, and the latest such hasn't the first end.
 pub spec fn Picker.can_put_back(self) -> Bool {
-  @plan.removed.last() is some(next)
-    and @first != next.jumper.first
-    and @first != next.jumper.second
-    and every planned in @plan.jumpers {
-      not planned.has_end(next.jumper.first) and not planned.has_end(next.jumper.second)
-    }
+  any at, removal in @plan.removed {
+    @plan.is_next(at) and @first != removal.jumper.first and @first != removal.jumper.second
+  }
 }

@@ -39,9 +39,6 @@ pub type Plan {
     not @reserved.has(removal.jumper.first) and not @reserved.has(removal.jumper.second)
   }
 
-  // Once the later removals are put back, the plan is long enough for a jumper to have its place.
-  claim every at, removal in @removed { removal.position < @jumpers.size + @removed.size - at }
-
   // Planning never changes the room, so a port that was lit or reserved stays so.
   claim every method {
     identical(@room, old @room) and identical(@reserved, old @reserved)
@@ -107,7 +104,7 @@ pub fn Plan.take_out(edit self, position: Size) -> Jumper {
   jumper
 }
 
-// Whether this is the earlier plan less the jumper at this position, which is the next to go back.
+// Whether this is the earlier plan less the jumper at this position, which is the latest removed.
 pub spec fn Plan.is_without(self, earlier: Plan, position: Int) -> Bool {
   0 <= position < earlier.jumpers.size
     and @jumpers == earlier.jumpers[..position] + earlier.jumpers[position + 1..]
@@ -135,17 +132,51 @@ pub fn Plan.undo(edit self) -> Jumper? {
   @take_out(@jumpers.size - 1)
 }
 
-// Returns the latest removed jumper to the position that it had.
-pub fn Plan.put_back(edit self) -> Jumper {
-  proved require @removed.last() is some(next) and @can_accept(next.jumper)
-  claim (old @removed).last() is some(next)
-    and result == next.jumper
-    and (old self).is_without(self, next.position)
+// Returns the position in `removed` of the latest jumper that has no end in the plan.
+pub fn Plan.next_to_put_back(self) -> Size? {
+  claim every at in 0..@removed.size { (result == at) == @is_next(at) }
+  claim match result {
+    some(at) => at < @removed.size
+    none => every removal in @removed { @uses_an_end_of(removal.jumper) }
+  }
 
-  latest = @removed.pop() else panic("a jumper was removed")
-  @jumpers.insert(latest.position, latest.jumper)
-  @ends.extend([latest.jumper.first, latest.jumper.second])
-  latest.jumper
+  @removed.find_last_where(
+    removal => not @ends.has(removal.jumper.first) and not @ends.has(removal.jumper.second)
+  )
+}
+
+// Whether the removed jumper at this position has no end in the plan, and each later one has.
+pub spec fn Plan.is_next(self, at: Int) -> Bool {
+  0 <= at < @removed.size
+    and not @uses_an_end_of(@removed[at].jumper)
+    and every later in at + 1..@removed.size { @uses_an_end_of(@removed[later].jumper) }
+}
+
+spec fn Plan.uses_an_end_of(self, other: Jumper) -> Bool {
+  any planned in @jumpers {
+    planned.has_end(other.first) or planned.has_end(other.second)
+  }
+}
+
+// Returns the jumper at this position in `removed` to the place that it had in the plan, or to the
+// end if the plan is too short for that.
+pub fn Plan.put_back(edit self, at: Size) -> Jumper {
+  proved require at < @removed.size and @can_accept(@removed[at].jumper)
+  claim result == (old @removed)[at].jumper and @has_put_back(old self, at)
+
+  removal = @removed.remove(at)
+  @jumpers.insert(min(removal.position, @jumpers.size), removal.jumper)
+  @ends.extend([removal.jumper.first, removal.jumper.second])
+  removal.jumper
+}
+
+// Whether this is the earlier plan with one of its removed jumpers back in its place. The others
+// are all remembered, in their order.
+pub spec fn Plan.has_put_back(self, earlier: Plan, at: Int) -> Bool {
+  removal = earlier.removed.get(at) else return false
+  position = min(removal.position, earlier.jumpers.size)
+  @jumpers == earlier.jumpers[..position] + [removal.jumper] + earlier.jumpers[position..]
+    and @removed == earlier.removed[..at] + earlier.removed[at + 1..]
 }
 
 // The technician's side of it: whichever jumper I take out, I can have my plan back as it was.
@@ -155,6 +186,6 @@ pub fn taking_out_loses_nothing(plan: Plan, position: Size) -> Bool {
 
   var after = copy plan
   _ = after.take_out(position)
-  _ = after.put_back()
+  _ = after.put_back(after.next_to_put_back() else return false)
   after.jumpers == plan.jumpers and after.removed == plan.removed
 }

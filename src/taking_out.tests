@@ -206,14 +206,15 @@ test "a jumper isn't put back while either end is the first end, and isn't forgo
   expect desk.plan() == [one, two, three]
 }
 
-test "a jumper isn't put back if either end is in another, and nor is an earlier one in its place" {
+test "a jumper isn't put back if either end is in another, but an earlier one is" {
   var desk = Desk.new()
   port = each("R13-PP1-P2", "R23-PP1-P6")
-  desk.press("{undo}{undo}r13 pp1 p3\r{port}\r\r")
+  desk.press("{undo}{undo}r13 pp1 p3\r{port}\r\r{put_back}")
+  expect desk.says("Put back {three}.")
   for _ in 0..2 {
     desk.press(put_back)
     expect desk.says("Can't put back {two}: {port} is already in the plan.")
-    expect desk.plan() == [one, "R13-PP1-P3 to {port}"]
+    expect desk.plan() == [one, "R13-PP1-P3 to {port}", three]
   }
 }
 
@@ -241,6 +242,20 @@ test "Ctrl-R stops at a jumper with the first end, which then goes last in a pla
   // Both of the others are passed over, and the refusal is for the latest.
   desk.press(put_back)
   expect desk.says("Can't put back {one}: R12-PP3-P17 is already in the plan.")
+}
+
+test "a jumper with the first end is passed over if its other end is in the plan" {
+  var desk = Desk.new()
+  desk.press("{undo}{undo}r13 pp1 p3\rr23 pp1 p6\r\rr13 pp1 p2\r{put_back}")
+  expect desk.says("Put back {three}.")
+  desk.press(put_back)
+  expect desk.says("Can't put back {two}: R13-PP1-P2 is the first end.")
+}
+
+test "an earlier jumper isn't put back in place of one that only has the first end" {
+  var desk = Desk.new()
+  desk.press("{undo}{undo}r13 pp1 p2\r{put_back}")
+  expect desk.says("Can't put back {two}: R13-PP1-P2 is the first end.") and desk.plan() == [one]
 }
 
 test "a jumper that reopening dropped can't be put back" {
