@@ -44,7 +44,7 @@ None.
 - A panel's tray point needn't be on any tray, and then it reaches only the panels at that same point.
 - A length in the plan file is at most 4,294,967,295 mm. The slack and a drop may be 0, but a tray or a stock length may not.
 - The work order is written only when the technician asks, even if the terminal closes. Quitting doesn't check that it's still there.
-- Each write replaces the order that the session reopened or last wrote with the whole plan, numbered from 1. It's refused if someone else has made or changed that file meanwhile. If the file has been removed, it's made again.
+- Each write replaces the order that the session reopened or last wrote with the whole plan, numbered from 1. It's refused if someone else has made or changed that file meanwhile. If the file has been removed, it's made again, unless ORDER is a link to it.
 - A file is a whole work order only if it's exactly what the console would write for its rows and its slack, and no two of its labels differ at most in case. So one whose spacing or line endings were changed is refused.
 - An OTHER's labels are matched in any case too. Its ports are reserved even if its jumpers would be dropped today.
 - ORDER is skipped among the OTHERs even if it doesn't exist yet. A link to it is skipped too, but one that leads to no file is refused as missing.

@@ -40,11 +40,11 @@ The command line is `PLAN ORDER [OTHER ...]`, with the option `--reopen`. This a
 
 **With `--reopen`,** your plan starts with ORDER's jumpers, and they're like any that you accepted. Each is worked out afresh from today's plan file. It's dropped if an end has left the room, is lit or is reserved, or if the pair would now be refused. Otherwise it gets today's route, and the shortest stock jumper that reaches today.
 
-If any jumper is dropped, or has a new length, tray path or route, the screen first lists those. Up, Down, Page Up and Page Down scroll the list, Esc goes on to picking, and Ctrl-Q quits. Enter does nothing there. The file stays as it is until you write. That replaces it with the whole plan, and is refused if someone has changed it since you opened it.
+If any jumper is dropped, or has a new length, tray path or route, the screen first lists those. Up, Down, Page Up and Page Down scroll the list, Esc goes on to picking, and Ctrl-Q quits. Enter does nothing there. The file stays as it is until you write. That replaces it with the whole plan, and is refused if someone has changed it since you opened it. If the file has been removed, it's made again. But if ORDER is a link whose file has been removed, writing is refused, with the message that someone else has made or changed the file.
 
 **Each OTHER** is a work order that hasn't been patched yet. Both ends of its jumpers are reserved, so they aren't offered, and typing one tells you which order has it. ORDER itself is skipped among them.
 
-**Orders that you don't name reserve nothing.** The OTHERs are read once, at the start, so a jumper that someone adds to one later isn't seen either. Either way, two orders can still send people to the same port.
+**Orders that you don't name reserve nothing.** The OTHERs are read once, at the start, so a jumper that someone adds to one later isn't seen either. Sessions that are open at once don't see each other's ports. In each of these cases, two orders can still send people to the same port.
 
 The console won't start if a reopened ORDER or an OTHER is missing, can't be read or isn't a whole work order, as when it's cut short, has a note added or has a port twice. But a note at the end of a jumper's row can't be told from a tray point's name, so it's read as part of the route.
 
@@ -57,7 +57,9 @@ Typed text *points at* certain ports, whether they can be offered or not. Of the
 
 If any port that it points at can be offered, one of those is on the top row. If none can, the screen says why, naming the first in the plan file's order, and Enter on the top row refuses. You can still take a port from a lower row.
 
-The console doesn't guess further. Loose text that also points at a free port takes the top row: in the example, `r12 p1` gives R12-PP1-P5 with no warning, though R12-PP1-P1 is lit. Text that points at no port takes the top row too, so `7 pp3 r12` gives R12-PP3-P17. Parts that are out of order can point at two ports, as `2 1 a` does at A-1-2 and A-2-1. To be sure of a port, type its whole label, with the dashes.
+The console doesn't guess further, and gives no warning for a near match. Loose text that also points at a free port takes the top row: in the example, `r12 p1` gives R12-PP1-P5 with no warning, though R12-PP1-P1 is lit. Text that points at no port takes the top row too, so `7 pp3 r12` gives R12-PP3-P17. Parts that are out of order can point at two ports, as `2 1 a` does at A-1-2 and A-2-1.
+
+In the third test a rack's letter isn't kept whole, so `a pp1 p7` points at RACK-B-PP1-P7 too, and `r12 pp3 7` at R12A-PP3-P7. Only 0 to 9 are digits, so a number in full-width or Arabic digits isn't kept whole either. To be sure of a port, type all of its label, in order.
 
 ## The plan file
 ```json

@@ -117,6 +117,12 @@ test "letters beside a number match in any case and script, with or without thei
   expect pointed_at(room, "{typed} 12") == ["{panel}12-P2"]
 }
 
+test "a rack's letter isn't kept whole" {
+  room = room_with(["RACK-A-PP1-P7", "RACK-B-PP1-P7", "R12-PP3-P7", "R12A-PP3-P7"])
+  expect pointed_at(room, "a pp1 p7").sorted() == ["RACK-A-PP1-P7", "RACK-B-PP1-P7"]
+  expect pointed_at(room, "r12 pp3 7").sorted() == ["R12-PP3-P7", "R12A-PP3-P7"]
+}
+
 test "only 0 to 9 are digits" {
   room = room_with(["R1-P7", "R1-P７", "R1-P１７"])
   expect pointed_at(room, "1 7") == ["R1-P7"]
