@@ -40,7 +40,7 @@ None.
 - Taking out or putting back a jumper returns the selection to the top row. If the key is refused, the selection stays where it is.
 - A plan file is refused if it has an unknown or repeated field, two labels that differ at most in case, a lit port that its panel doesn't have, or a name that is empty, is unprintable, has an invisible character such as a zero-width space or joiner, or has a space at either end.
 - The names in `lit` have to match exactly, including their case.
-- If several tray points are spelled in two ways, only one of them is named.
+- If several tray points are spelled in two ways, only one pair of spellings is named.
 - A panel's tray point needn't be on any tray, and then it reaches only the panels at that same point.
 - A length in the plan file is at most 4,294,967,295 mm. The slack and a drop may be 0, but a tray or a stock length may not.
 - The work order is written only when the technician asks, even if the terminal closes. Quitting doesn't check that it's still there.

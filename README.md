@@ -59,7 +59,7 @@ If any port that it points at can be offered, one of those is on the top row. If
 
 The console doesn't guess further, and gives no warning for a near match. Loose text that also points at a free port takes the top row: in the example, `r12 p1` gives R12-PP1-P5 with no warning, though R12-PP1-P1 is lit. Text that points at no port takes the top row too, so `7 pp3 r12` gives R12-PP3-P17. Parts that are out of order can point at two ports, as `2 1 a` does at A-1-2 and A-2-1.
 
-In the third test a rack's letter isn't kept whole, so `a pp1 p7` points at RACK-B-PP1-P7 too, and `r12 pp3 7` at R12A-PP3-P7. Only 0 to 9 are digits, so a number in full-width or Arabic digits isn't kept whole either. To be sure of a port, type all of its label, in order.
+In the third test a rack's letter isn't kept whole, so `a pp1 p7` points at RACK-B-PP1-P7 too, and `r12 pp3 7` at R12A-PP3-P7. Only 0 to 9 are digits, so a number in full-width or Arabic digits isn't kept whole either. To be sure of a port, type its whole label, with the dashes.
 
 ## The plan file
 ```json
