@@ -6,15 +6,19 @@ pub fn folded(text: Str) -> Text { text.replace("É", "e").lower_ascii() }
 // Returns the labels that pass the first of the three tests that any label passes.
 pub fn model_pointed_at(labels: [Text], typed: Str) -> List<Text> {
   whole = labels.filter(label => label.lower_ascii() == typed.lower_ascii().trim())
-  by_parts = labels.filter(label => {
-    not parts(typed).is_empty() and parts(label).sorted() == parts(typed).sorted()
-  })
+  if not whole.is_empty() { return whole }
 
-  in_order = by_parts.filter(label => parts(label) == parts(typed))
+  wanted = parts(typed)
+  if wanted.is_empty() { return [] }
 
-  wanted = typed_symbols(typed)
-  by_numbers = labels.filter(label => has_number(symbols(typed)) and fits(symbols(label), wanted))
-  [whole, in_order, by_parts, by_numbers].first_where(passed => not passed.is_empty()) else []
+  any_order = labels.filter(label => parts(label).sorted() == wanted.sorted())
+  in_order = any_order.filter(label => parts(label) == wanted)
+  if not in_order.is_empty() { return in_order }
+  if not any_order.is_empty() { return any_order }
+  if not has_number(symbols(typed)) { return [] }
+
+  together = typed_symbols(typed)
+  labels.filter(label => fits(symbols(label), together))
 }
 
 fn parts(text: Str) -> List<Text> {
