@@ -24,7 +24,7 @@ While you choose the second end, the first end's label is in the list's title, o
 
 While a proposal or the question about quitting is open, only the keys that it lists work, and Ctrl-C.
 
-The work order's file mustn't exist yet, unless you reopen it, and its folder has to be one that you can write to. If the session ends with changes that aren't written, the order is printed on the terminal instead. If the terminal itself closes, as when a remote connection drops, those changes are lost.
+The work order's file mustn't exist yet, unless you reopen it, and its folder has to be one that you can write to. The order is written only when you ask. Each write replaces it with the whole plan, numbered from 1, and is refused if someone else has made or changed the file meanwhile. If the session ends with changes that aren't written, the order is printed on the terminal instead. If the terminal itself closes, as when a remote connection drops, those changes are lost.
 
 ## Taking a jumper out, and putting it back
 Type either end of a jumper in your plan, so that your text points at just that port (see below), and press Ctrl-X. The jumper leaves the plan, the later ones move up, and its ports are free.
