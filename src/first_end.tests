@@ -2,10 +2,8 @@
 import random
 import system { FakeDisk }
 import unicode
-import extra/term_ui as ui
-import ./app { App }
+import ./desk { Desk }
 import ./sample { room_of }
-import ./view
 
 with Fs, Disk, FileInfo, FileControl = FakeDisk.new()
 
@@ -14,10 +12,8 @@ const list_rows = 5
 
 // Chooses the first of the panel's two ports, and returns the screen's lines.
 fn screen_after_choosing(panel: Str, size: (Int, Int)) -> List<Text> {
-  var app = App.new(room_of([(panel, "P17 P18", "")]), "order.txt"), session = ui.Session.new(size)
-  session.send_keys("\r")
-  frame = session.render((edit provider) => with ui.View = edit provider { view.show(edit app) })
-  frame.text().lines().map(line => copy line)
+  var desk = Desk.new(room_of([(panel, "P17 P18", "")]), size: size)
+  desk.press("\r").lines()
 }
 
 // There's a space, a letter that's two columns wide and one with a separate accent.

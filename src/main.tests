@@ -3,12 +3,9 @@ import file_details
 import sockets { FakeSignals }
 import system { FakeDisk, FakeEnv, FakeLog, FakeStdin, FakeStdout }
 import unix { FakeTerminal }
+import ./keys { escape, interrupt, quit, redraw, undo, write }
 import ./sample { example_text, monday_text, plan_text, plan_with }
 
-// This has to be sent by itself, or it would be read as Alt with the next key.
-const escape = "\x1b"
-const quit = "\x11"
-const write = "\x13"
 const add_jumper = "r1 p2\rr2-\r\r"
 
 fn disk_with_plan() -> FakeDisk {
@@ -36,7 +33,7 @@ test "Ctrl-Q quits, and the terminal is put back" {
 
 test "Ctrl-C isn't a success" {
   run_as_written()
-  Stdin.after(1s, "\x03")
+  Stdin.after(1s, interrupt)
   expect main() == 130
 }
 
@@ -72,7 +69,7 @@ test "it says what's wrong with the plan file" {
 
 test "the work order has the jumpers that were accepted, and not one undone or declined" {
   run_as_written()
-  Stdin.after(1s, "r1 p3\rr1 p10\r\r\x1a{add_jumper}r3-\rr2-\r\x1b")
+  Stdin.after(1s, "r1 p3\rr1 p10\r\r{undo}{add_jumper}r3-\rr2-\r{escape}")
   Stdin.after(2s, "{write}{quit}")
   expect main() == 0 and Fs.files["room.json"] == plan_text
   expect Fs.files["order.txt"] == work_order.text(plan_with([("R1-PP1-P2", "R2-PP1-P1")])).bytes
@@ -125,7 +122,7 @@ test "a plan that wasn't written is printed, however the session ends" {
   if each(true, false) {
     Signals.after(2s, :term)
   } else {
-    Stdin.after(2s, each("{quit}q", "\x03"))
+    Stdin.after(2s, each("{quit}q", interrupt))
   }
 
   _ = main()
@@ -180,9 +177,7 @@ test "tray points that differ by an accent are different points" {
   expect main() == 0
 }
 
-// Only the cells that change are sent, so without this a text may come in pieces.
-const redraw = "\x0c"
-
+// Only the cells that change are sent, so without a `redraw` a text may come in pieces.
 fn has_shown(text: Str) -> Bool { Stdout.out.contains(text) }
 
 test "another order's ports are reserved, under its name as it was given" {
@@ -271,7 +266,7 @@ test "a reopened order's jumpers are in the plan, and quitting leaves its file a
 
 test "after an undo and another jumper, the order is what a single session would write" {
   start_with_monday("room.json mon.txt --reopen")
-  Stdin.after(1s, "\x1a{redraw}")
+  Stdin.after(1s, "{undo}{redraw}")
   Stdin.after(2s, "r13 pp1 p3\rmdf pp1 p4\r\r{write}{quit}")
   expect main() == 0 and has_shown("Took back R11-PP1-P3 to R12-PP1-P5.")
 
@@ -309,7 +304,7 @@ test "with more slack, the order that's written takes longer jumpers from stock"
 test "a reopened plan that isn't written is printed, unless the session ends at the list" {
   start_with_more_slack()
   (keys, exit_code, goes_on) =
-    each((quit, 0, false), ("\x03", 130, false), ("\x11q", 0, true), ("\x03", 130, true))
+    each((quit, 0, false), (interrupt, 130, false), ("{quit}q", 0, true), (interrupt, 130, true))
   if goes_on { Stdin.after(1s, escape) }
   Stdin.after(2s, keys)
   expect main() == exit_code and Fs.files["mon.txt"] == monday_text

@@ -30,6 +30,10 @@ const example_file: [u8] = embed "../examples/room.json"
 
 pub fn example_text() -> Text { example_file.utf8_lossy() }
 
+pub fn example_room() -> Room {
+  plan_file.parse(example_text()) catch e { panic("{e.reason}") }
+}
+
 // An order for the room in examples/, as it was written before orders could be read back.
 pub const monday_text = """
   Work order: 3 jumpers
@@ -50,6 +54,8 @@ pub const monday_text = """
 pub fn monday() -> WorkOrder {
   order_reader.parse(monday_text) catch _ { panic("it's whole") }
 }
+
+pub fn monday_as_other() -> OtherOrder { OtherOrder { name: "mon.txt", order: monday() } }
 
 // Returns an order with a jumper between each pair of labels, whose lengths don't matter.
 pub fn other_order(name: Str, pairs: [(Str, Str)]) -> OtherOrder {

@@ -1,60 +1,43 @@
-// A Session runs the view with no terminal.
 import system { FakeDisk }
-import extra/tui { Frame }
-import ./other_orders { OtherOrder }
+import ./desk { Desk }
+import ./keys { backspace, down, escape, quit, undo, write }
 import ./plan_file
 import ./room { Room }
-import ./sample { example_text, hall_two, monday, plan_text, room_of, sample_room }
-
-const down = "\x1b[B"
-const escape = "\x1b"
-const write = "\x13"
-const quit = "\x11"
-const undo = "\x1a"
+import ./sample {
+  example_room, example_text, hall_two, monday_as_other, plan_text, room_of, sample_room,
+}
+import ./screen { Screen }
 
 // Chooses R1-PP1-P2 and R2-PP1-P1.
 const pair = "r1 p2\rr2-\r"
 
 with Fs, Disk, FileInfo, FileControl = FakeDisk.new()
 
-type Desk { app: App, session: ui.Session }
-
-fn Desk.new(size: (Int, Int) = (80, 24)) -> Desk {
-  Desk { app: App.new(sample_room(), "order.txt"), session: ui.Session.new(size) }
-}
-
-// Types the keys, and returns the screen that results.
-fn Desk.press(edit self, keys: Str) -> Frame {
-  @session.send_keys(keys)
-  @session.render((edit provider) => with ui.View = edit provider { show(edit @app) })
-}
-
-fn screen_after(keys: Str) -> Frame {
-  var desk = Desk.new()
+fn screen_after(keys: Str) -> Screen {
+  var desk = Desk.new(sample_room())
   desk.press(keys)
 }
 
 test "the list narrows with each key, and widens again at Backspace" {
-  var desk = Desk.new()
-  expect desk.press("").text().contains("7 free ports")
-  expect desk.press("r2").text().contains("3 free ports")
+  var desk = Desk.new(sample_room())
+  expect desk.draw().contains("7 free ports")
+  expect desk.press("r2").contains("3 free ports")
 
-  narrowed = desk.press("-").text()
+  narrowed = desk.press("-")
   expect narrowed.contains("R2-PP1-P2") and not narrowed.contains("R1-PP1-P2")
-  expect desk.press("x").text().contains("0 free ports")
-  expect desk.press("\x7f\x7f").text().contains("3 free ports")
+  expect desk.press("x").contains("0 free ports")
+  expect desk.press(backspace + backspace).contains("3 free ports")
 }
 
-test "a lit port isn't listed" { expect not screen_after("").text().contains("R2-PP1-P3") }
+test "a lit port isn't listed" { expect not screen_after("").contains("R2-PP1-P3") }
 
 test "the matching letters are highlighted" {
-  runs = screen_after("r1 10").runs().flat_map(row => row.filter(run => run.style.color == :yellow))
-  expect runs.map(run => copy run.text) == ["R1", "10"]
+  expect screen_after("r1 10").highlighted() == ["R1", "10"]
 }
 
 test "the arrows move the selection, and typing puts it back on the best match" {
-  expect ui.highlighted_text(screen_after(down)).trim() == "R1-PP1-P3"
-  expect ui.highlighted_text(screen_after("{down}r2-")).trim() == "R2-PP1-P1"
+  expect screen_after(down).selected() == "R1-PP1-P3"
+  expect screen_after("{down}r2-").selected() == "R2-PP1-P1"
 }
 
 test "highlighting doesn't change a label" (label: Text, typed: Text) {
@@ -62,17 +45,17 @@ test "highlighting doesn't change a label" (label: Text, typed: Text) {
 }
 
 test "after the first end, the list starts again without it" {
-  screen = screen_after("r1 p2\r").text()
-  expect screen.contains("Second end, from R1-PP1-P2") and screen.count("R1-PP1-P2") == 1
+  screen = screen_after("r1 p2\r")
+  expect screen.contains("Second end, from R1-PP1-P2") and screen.text().count("R1-PP1-P2") == 1
   expect screen.contains("6 free ports")
 }
 
 test "Enter chooses the selected port" {
-  expect screen_after("r1-{down}{down}\r").text().contains("from R1-PP1-P10")
+  expect screen_after("r1-{down}{down}\r").contains("from R1-PP1-P10")
 }
 
 test "the proposal names both ends, the tray path and the jumper" {
-  screen = screen_after("r1 p2\rr1 p3\r").text()
+  screen = screen_after("r1 p2\rr1 p3\r")
   expect screen.contains(
     each(
       "From       R1-PP1-P2",
@@ -83,191 +66,163 @@ test "the proposal names both ends, the tray path and the jumper" {
       "Jumper     2,000 mm",
     )
   )
-  expect screen_after(pair).text().contains("Route      R1 > R2")
+  expect screen_after(pair).contains("Route      R1 > R2")
 }
 
 test "Enter adds the proposal to the plan" {
-  screen = screen_after("{pair}\r").text()
+  screen = screen_after("{pair}\r")
   expect screen.contains("Plan: 1 jumper") and screen.contains("5 free ports")
   expect screen.contains("Added R1-PP1-P2 to R2-PP1-P1, 3,000 mm.") and screen.contains("First end")
 }
 
 test "Esc declines the proposal, and the list is as it was" {
-  frame = screen_after("r1 p2\rr2-{down}\r{escape}")
-  expect frame.text().contains("Plan: 0 jumpers") and frame.text().contains("Second end")
-  expect ui.highlighted_text(frame).trim() == "R2-PP1-P2"
+  screen = screen_after("r1 p2\rr2-{down}\r{escape}")
+  expect screen.contains("Plan: 0 jumpers") and screen.contains("Second end")
+  expect screen.selected() == "R2-PP1-P2"
 }
 
 test "a refusal says why" {
   expect screen_after("r1 p2\rr3-\r")
-    .text()
     .contains("Refused R3-PP1-P1: it needs 10,001 mm, and the longest in stock is 10,000 mm.")
-  expect screen_after("r1 p2\rr4-\r").text().contains("Refused R4-PP1-P1: no tray route")
-  expect screen_after("nothing\r").text().contains("No free port matches.")
+  expect screen_after("r1 p2\rr4-\r").contains("Refused R4-PP1-P1: no tray route")
+  expect screen_after("nothing\r").contains("No free port matches.")
 }
 
 test "typing the whole label of a port that isn't offered says why" {
-  expect screen_after("r1-pp1-p1").text().contains("R1-PP1-P1 is already lit.")
-  expect screen_after("r1 p2\rR1-PP1-P2").text().contains("R1-PP1-P2 is the first end.")
-  expect screen_after("{pair}\rR2-PP1-P1").text().contains("R2-PP1-P1 is already in the plan.")
-  expect not screen_after("R2-PP1-P1").text().contains(" is ")
+  expect screen_after("r1-pp1-p1").contains("R1-PP1-P1 is already lit.")
+  expect screen_after("r1 p2\rR1-PP1-P2").contains("R1-PP1-P2 is the first end.")
+  expect screen_after("{pair}\rR2-PP1-P1").contains("R2-PP1-P1 is already in the plan.")
+  expect not screen_after("R2-PP1-P1").contains(" is ")
 }
 
 test "Enter on a lit port's whole label doesn't choose a similar port" {
-  screen = screen_after("R1-PP1-P1\r").text()
+  screen = screen_after("R1-PP1-P1\r")
   expect screen.contains("Refused: R1-PP1-P1 is already lit.") and screen.contains("First end")
-  expect screen_after("R1-PP1-P1\r0\r").text().contains("from R1-PP1-P10")
+  expect screen_after("R1-PP1-P1\r0\r").contains("from R1-PP1-P10")
 }
 
 test "a similar port can still be chosen with the arrows" {
-  var desk = Desk.new()
-  desk.app = App.new(plan_file.parse(plan_text.replace(`"P10"`, `"P10", "P11"`)), "order.txt")
-  expect desk.press("R1-PP1-P1{down}\r").text().contains("from R1-PP1-P11")
+  var desk = Desk.new(plan_file.parse(plan_text.replace(`"P10"`, `"P10", "P11"`)))
+  expect desk.press("R1-PP1-P1{down}\r").contains("from R1-PP1-P11")
 }
 
 test "Ctrl-Z takes back the last jumper" {
-  screen = screen_after("{pair}\r{undo}").text()
+  screen = screen_after("{pair}\r{undo}")
   expect screen.contains("Took back R1-PP1-P2 to R2-PP1-P1.") and screen.contains("7 free ports")
-  expect screen_after(undo).text().contains("There's no jumper to undo.")
+  expect screen_after(undo).contains("There's no jumper to undo.")
 }
 
 test "the plan is marked whenever it differs from the work order" {
-  var desk = Desk.new()
-  expect not desk.press("").text().contains("not written")
-  expect desk.press("{pair}\r").text().contains("1 jumper, not written")
+  var desk = Desk.new(sample_room())
+  expect not desk.draw().contains("not written")
+  expect desk.press("{pair}\r").contains("1 jumper, not written")
 
-  screen = desk.press(write).text()
+  screen = desk.press(write)
   expect screen.contains("Wrote the work order, with 1 jumper.")
     and not screen.contains("not written")
-  expect desk.press(undo).text().contains("0 jumpers, not written")
+  expect desk.press(undo).contains("0 jumpers, not written")
 }
 
 test "a write that fails says why, and the plan stays marked" {
   run_as_written()
   Fs.free_bytes = 0
-  screen = screen_after("{pair}\r{write}").text()
+  screen = screen_after("{pair}\r{write}")
   expect screen.contains("Not written: order.txt") and screen.contains("1 jumper, not written")
 }
 
 test "quitting with changes asks first, and Esc stays" {
-  var desk = Desk.new()
-  expect desk.press("{pair}\r{quit}").text().contains("Quit?")
-  expect not desk.press(escape).text().contains("Quit?") and not desk.session.has_quit()
+  var desk = Desk.new(sample_room())
+  expect desk.press("{pair}\r{quit}").contains("Quit?")
+  expect not desk.press(escape).contains("Quit?") and not desk.session.has_quit()
 }
 
 test "write and quit doesn't quit if the write fails" {
   run_as_written()
   Fs.free_bytes = 0
-  var desk = Desk.new()
-  expect desk.press("{pair}\r{quit}w").text().contains("Not written")
-    and not desk.session.has_quit()
+  var desk = Desk.new(sample_room())
+  expect desk.press("{pair}\r{quit}w").contains("Not written") and not desk.session.has_quit()
 }
 
 test "no keys or clicks move the selection off the list" (choices: List<u8>) {
-  var desk = Desk.new()
+  var desk = Desk.new(sample_room())
   _ = desk.press("{pair}\r")
   for choice in choices {
     events = desk.session.active_events()
     desk.session.send_event(events[choice % events.size])
-    _ = desk.press("")
+    _ = desk.draw()
     expect desk.app.selected < max(desk.app.picker.offered.size, 1)
   }
 }
 
 test "a screen of any size can be drawn" (columns: u8, rows: u8) {
-  var desk = Desk.new((Int(columns), Int(rows)))
+  var desk = Desk.new(sample_room(), size: (Int(columns), Int(rows)))
   _ = desk.press("{pair}\r\r\r")
   expect desk.app.picker.proposal is not none and desk.app.picker.plan.jumpers.size == 1
 }
 
 test "a label that's wider than the list is shown whole, so that two ports never look alike" {
   panel = "BUILDING7-HALL2-ROW14-RACK12-PANEL03"
-  var desk = Desk.new()
-  desk.app = App.new(plan_file.parse(plan_text.replace("R1-PP1", panel)), "order.txt")
-  expect ui.highlighted_text(desk.press(down)).words().list().join("") == "{panel}-P3"
-  expect desk.press("\r").text().contains("Second end")
+  var desk = Desk.new(plan_file.parse(plan_text.replace("R1-PP1", panel)))
+  expect desk.press(down).selected().words().list().join("") == "{panel}-P3"
+  expect desk.press("\r").contains("Second end")
     and desk.app.picker.first == desk.app.picker.plan.room.find("{panel}-P3")
 }
 
 test "with nothing in stock, a pair is refused and the screen says so" {
-  var desk = Desk.new()
-  desk.app = App.new(plan_file.parse(plan_text.replace("5000, 2000, 10000, 3000", "")), "order.txt")
-  expect desk.press(pair).text().contains("it needs 3,000 mm, and there are no stock lengths.")
+  var desk = Desk.new(plan_file.parse(plan_text.replace("5000, 2000, 10000, 3000", "")))
+  expect desk.press(pair).contains("it needs 3,000 mm, and there are no stock lengths.")
 }
 
 test "a work order that someone else has edited is left alone, and the screen says so" {
   run_as_written()
-  var desk = Desk.new()
+  var desk = Desk.new(sample_room())
   _ = desk.press("{pair}\r{write}")
   Fs.files["order.txt"] = copy "Ann's notes".bytes
 
-  screen = desk.press(write).text()
+  screen = desk.press(write)
   expect screen.contains("Not written: someone else") and screen.contains("1 jumper, not written")
   expect Fs.files["order.txt"] == "Ann's notes"
 }
 
 test "Enter on a free port's whole label takes that port, and not a similar one" {
   (wanted, similar) = each(("R1 1", "R11"), ("SÜD", "SUD"))
-  var desk = Desk.new()
   room = plan_file.parse(plan_text.replace("R3-PP1", similar).replace("R4-PP1", wanted))
-  desk.app = App.new(room, "order.txt")
-  expect desk.press("{wanted}-P1\r").text().contains("Second end, from {wanted}-P1")
-}
-
-fn example_room() -> Room { plan_file.parse(example_text()) }
-
-fn Desk.in_room(take room: Room, size: (Int, Int) = (80, 24)) -> Desk {
-  Desk { app: App.new(room, "order.txt"), session: ui.Session.new(size) }
-}
-
-fn Desk.listed(self) -> List<Text> { @app.picker.offered.map(port => copy @app.label(port)) }
-
-// Types the text and then Enter, which has to take no port, for a reason that's shown beforehand.
-fn Desk.expect_refused(edit self, typed: Str, reason: Str) {
-  first = @app.picker.first
-  expect @press(typed).text().lines().has(reason)
-  expect @press("\r").text().lines().has("Refused: {reason}")
-  expect @app.picker.first == first and @app.picker.proposal is none
-}
-
-// Types the keys and then Enter, which has to choose this first end with no warning.
-fn Desk.expect_chosen(edit self, keys: Str, label: Str) {
-  expect not @press(keys).text().contains(" is ")
-  expect @press("\r").text().contains("Second end, from {label} ")
+  var desk = Desk.new(room)
+  expect desk.press("{wanted}-P1\r").contains("Second end, from {wanted}-P1")
 }
 
 test "Enter on a lit port's fragments doesn't choose a similar port" {
-  var desk = Desk.in_room(example_room())
+  var desk = Desk.new(example_room())
   typed = each("r12 pp3 p7", "r12 pp3 7", "12 3 7", "r12pp3p7", "P7 r12 pp3")
   desk.expect_refused(typed, "R12-PP3-P7 is already lit.")
-  expect desk.listed() == ["R12-PP3-P17"]
+  expect desk.all_offered() == ["R12-PP3-P17"]
 }
 
 test "fragments can point at a lit port without naming its panel" {
-  var desk = Desk.in_room(example_room())
+  var desk = Desk.new(example_room())
   (typed, lit) = each(("r21 p5", "R21-PP2-P5"), ("r23 p11", "R23-PP1-P11"), ("mdf 3", "MDF-PP1-P3"))
   desk.expect_refused(typed, "{lit} is already lit.")
 }
 
 test "fragments are refused while their port is the first end or in the plan" {
-  var desk = Desk.in_room(example_room())
+  var desk = Desk.new(example_room())
   desk.expect_chosen("r13 pp1 p2", "R13-PP1-P2")
   desk.expect_refused("r13 pp1 p2", "R13-PP1-P2 is the first end.")
   _ = desk.press(escape)
-  expect desk.press("r23 p5\r\r").text().contains("Added R13-PP1-P2 to R23-PP1-P5, 5,000 mm.")
+  expect desk.press("r23 p5\r\r").contains("Added R13-PP1-P2 to R23-PP1-P5, 5,000 mm.")
   desk.expect_refused("r13 pp1 p2", "R13-PP1-P2 is already in the plan.")
   desk.expect_chosen(undo, "R13-PP1-P2")
 }
 
 test "a lower row can be chosen when fragments point at a lit port" {
-  var desk = Desk.in_room(example_room())
-  expect desk.press("r12 pp3 p1").text().contains("R12-PP3-P1 is already lit.")
-  expect desk.listed()[..2] == ["R12-PP3-P10", "R12-PP3-P11"]
-  expect desk.press("{down}\r").text().contains("from R12-PP3-P11")
+  var desk = Desk.new(example_room())
+  expect desk.press("r12 pp3 p1").contains("R12-PP3-P1 is already lit.")
+  expect desk.all_offered()[..2] == ["R12-PP3-P10", "R12-PP3-P11"]
+  expect desk.press("{down}\r").contains("from R12-PP3-P11")
 }
 
 test "text that points at a free port takes the top row, even if it points at lit ones too" {
-  var desk = Desk.in_room(example_room())
+  var desk = Desk.new(example_room())
   (typed, free) =
     each(("r23 p5", "R23-PP1-P5"), ("r12 pp3", "R12-PP3-P2"), ("r12 p1", "R12-PP1-P5"))
   desk.expect_chosen(typed, free)
@@ -276,36 +231,36 @@ test "text that points at a free port takes the top row, even if it points at li
 fn odd_ports() -> Room { room_of([("R1-PP2", "P3 P3A P04 P40", "P3 P04")]) }
 
 test "a lit port isn't mistaken for one with a suffix, or missed for its leading zero" {
-  var desk = Desk.in_room(odd_ports())
+  var desk = Desk.new(odd_ports())
   (typed, lit) = each(("r1 pp2 p3", "R1-PP2-P3"), ("1 2 4", "R1-PP2-P04"))
   desk.expect_refused(typed, "{lit} is already lit.")
 }
 
 test "a port with a suffix can be chosen beside a lit one without it" {
-  var desk = Desk.in_room(odd_ports())
+  var desk = Desk.new(odd_ports())
   desk.expect_chosen("r1 pp2 p3a", "R1-PP2-P3A")
 }
 
 test "text that points only at lit ports names the first of them" {
-  var desk = Desk.in_room(room_of([("R1-PP2", "P1 P2", "P1 P2"), ("R1-PP12", "P1", "")]))
+  var desk = Desk.new(room_of([("R1-PP2", "P1 P2", "P1 P2"), ("R1-PP12", "P1", "")]))
   desk.expect_refused("r1 pp2", "R1-PP2-P1 is already lit.")
-  expect desk.listed() == ["R1-PP12-P1"]
+  expect desk.all_offered() == ["R1-PP12-P1"]
 }
 
 test "a lit port in rack 2 isn't mistaken for one in rack 12 of hall 2" {
-  var desk = Desk.in_room(hall_two())
+  var desk = Desk.new(hall_two())
   desk.expect_refused(each("r2 pp3 p7", "r2 p7", "h2 r2 7"), "DC1-HALL2-R2-PP3-P7 is already lit.")
 }
 
 test "rack 1 is R01, and not R10" {
   room = room_of([("DC1-HALL2-R01-PP3", "P7", ""), ("DC1-HALL2-R10-PP3", "P7", "")])
-  var desk = Desk.in_room(room, (120, 24))
+  var desk = Desk.new(room, size: (120, 24))
   desk.expect_chosen("r1 pp3 p7", "DC1-HALL2-R01-PP3-P7")
 }
 
 test "a panel's number isn't taken from a port's" {
   room = room_of([("R1-PP2", "P1 P2", "P1 P2"), ("R1-PP1", "P2", ""), ("R10-PP1", "P2", "")])
-  var desk = Desk.in_room(room)
+  var desk = Desk.new(room)
   desk.expect_refused("r1 pp2", "R1-PP2-P1 is already lit.")
 }
 
@@ -314,54 +269,46 @@ fn bare_numbers() -> Room {
 }
 
 test "all of a lit port's parts in order aren't taken for the same parts in another order" {
-  var desk = Desk.in_room(bare_numbers())
+  var desk = Desk.new(bare_numbers())
   desk.expect_refused("a 1 2", "A-1-2 is already lit.")
 }
 
 test "the free port with the same parts is chosen in its own order, or in one that no label has" {
-  var desk = Desk.in_room(bare_numbers())
+  var desk = Desk.new(bare_numbers())
   desk.expect_chosen(each("a 2 1", "2 1 a"), "A-2-1")
 }
 
 test "a space separates a label's parts" {
-  var desk = Desk.in_room(bare_numbers())
+  var desk = Desk.new(bare_numbers())
   desk.expect_refused("p7 rack 12 pp3", "Rack 12-PP3-P7 is already lit.")
 }
 
 test "a dash separates typed parts, so a rack isn't mistaken for one with a suffix" {
-  var desk = Desk.in_room(room_of([("R12-PP3", "P7", "P7"), ("R12A-PP3", "P7", "")]))
+  var desk = Desk.new(room_of([("R12-PP3", "P7", "P7"), ("R12A-PP3", "P7", "")]))
   desk.expect_refused("r12-pp3 p7", "R12-PP3-P7 is already lit.")
 }
 
 test "parts that are typed with dashes may be in any order" {
-  var desk = Desk.in_room(example_room())
+  var desk = Desk.new(example_room())
   desk.expect_refused("p7 r12-pp3", "R12-PP3-P7 is already lit.")
   _ = desk.press(escape)
   desk.expect_chosen("p17-r12 pp3", "R12-PP3-P17")
 }
 
 test "text that points at no port takes the top row" {
-  var desk = Desk.in_room(example_room())
+  var desk = Desk.new(example_room())
   desk.expect_chosen("7 pp3 r12", "R12-PP3-P17")
 }
 
 test "a first end that's too long for the list's title can still be read" {
-  var desk = Desk.in_room(room_of([("DC1-HALL2-R12-PP3", "P1 P17 P18", "")]))
-  expect desk.press("p17\r").text().contains("Second end, from DC1-HALL2-R12-PP3-P17")
-  expect desk.press("p18").text().contains("Second end, from DC1-HALL2-R12-PP3-P17")
-}
-
-fn Desk.around_monday(room_text: Str) -> Desk {
-  others = [OtherOrder { name: "mon.txt", order: monday() }]
-  Desk {
-    app: App.new(plan_file.parse(room_text), "tue.txt", others),
-    session: ui.Session.new((80, 24)),
-  }
+  var desk = Desk.new(room_of([("DC1-HALL2-R12-PP3", "P1 P17 P18", "")]))
+  expect desk.press("p17\r").contains("Second end, from DC1-HALL2-R12-PP3-P17")
+  expect desk.press("p18").contains("Second end, from DC1-HALL2-R12-PP3-P17")
 }
 
 test "a port that another order has isn't offered, and the screen says which order" {
-  var desk = Desk.around_monday(example_text())
-  screen = desk.press("").text()
+  var desk = Desk.new(example_room(), [monday_as_other()])
+  screen = desk.draw()
   expect screen.contains("147 free ports") and screen.contains("Plan: 0 jumpers ─")
 
   if each(false, true) { desk.expect_chosen("r13 pp1 p3", "R13-PP1-P3") }
@@ -369,13 +316,14 @@ test "a port that another order has isn't offered, and the screen says which ord
 }
 
 test "a reserved port that's lit is called lit, and its jumper's other end is still reserved" {
-  var desk = Desk.around_monday(example_text().replace(`["P1", "P7"]`, `["P1", "P7", "P17"]`))
+  room = plan_file.parse(example_text().replace(`["P1", "P7"]`, `["P1", "P7", "P17"]`))
+  var desk = Desk.new(room, [monday_as_other()])
   desk.expect_refused("r12 pp3 17", "R12-PP3-P17 is already lit.")
   _ = desk.press(escape)
   desk.expect_refused("r23 pp1 p5", "R23-PP1-P5 is reserved by mon.txt.")
 }
 
 test "on a small terminal, the help leaves the list a row for one port" {
-  var desk = Desk.new((each(40, 60, 80), each(7, 8)))
-  expect ui.highlighted_text(desk.press("")).trim() == "R1-PP1-P2"
+  var desk = Desk.new(sample_room(), size: (each(40, 60, 80), each(7, 8)))
+  expect desk.draw().selected() == "R1-PP1-P2"
 }
