@@ -1,56 +1,27 @@
 import random
-import system { FakeDisk }
+import ./desk { Desk, disk_with_monday }
+import ./keys { down, escape, interrupt, page_down, put_back, quit, tab, take_out, undo, write }
 import ./order_reader
-import ./other_orders { OtherOrder }
 import ./plan_file
-import ./sample { example_text, monday, monday_text, other_order }
-import ./view
+import ./sample { example_room, example_text, monday_text, other_order }
 import ./work_order { WorkOrder }
 
-const down = "\x1b[B"
-const escape = "\x1b"
-const page_down = "\x1b[6~"
+with Fs, Disk, FileInfo, FileControl = disk_with_monday()
 
-with Fs, Disk, FileInfo, FileControl = FakeDisk.new()
-
-type Desk { app: App, session: ui.Session }
-
-fn Desk.new(room_text: Str, found: WorkOrder = monday(), others: [OtherOrder] = []) -> Desk {
-  Fs.files["mon.txt"] = found.text().into_bytes()
-  Desk {
-    app: App.reopen(plan_file.parse(room_text), "mon.txt", found, others),
-    session: ui.Session.new((80, 24)),
-  }
-}
-
-// Types the keys, and returns the screen that results.
-fn Desk.press(edit self, keys: Str) -> Text {
-  @session.send_keys(keys)
-  @session.render((edit provider) => with ui.View = edit provider { view.show(edit @app) }).text()
-}
-
-// Returns the rows inside the list's border, less any scroll bar.
-fn listed(screen: Str) -> List<Text> {
-  rows = screen.lines().filter(line => line.starts_with("│"))
-  rows
-    .map(row => copy row.replace("│", "").replace("┃", "").trim())
-    .filter(row => not row.is_empty())
-}
-
-fn with_slack(slack_mm: Int) -> Text {
-  example_text().replace(`"slack_mm": 300`, "\"slack_mm\": {slack_mm}")
+fn with_slack(slack_mm: Int) -> Room {
+  plan_file.parse(example_text().replace(`"slack_mm": 300`, "\"slack_mm\": {slack_mm}"))
 }
 
 test "with nothing to list, it goes straight to picking, and is written unless the slack is new" {
   (slack_mm, title) = each((300, "Plan: 3 jumpers ─"), (250, "Plan: 3 jumpers, not written"))
-  var desk = Desk.new(with_slack(slack_mm))
-  screen = desk.press("")
+  var desk = Desk.reopen(with_slack(slack_mm))
+  screen = desk.draw()
   expect screen.contains("147 free ports") and screen.contains(title)
 }
 
 test "new lengths are listed, and Esc goes on to picking" {
-  var desk = Desk.new(with_slack(400))
-  expect listed(desk.press("")) == [
+  var desk = Desk.reopen(with_slack(400))
+  expect desk.draw().changes() == [
     "2. R13-PP1-P2 to R23-PP1-P6",
     "Jumper: was 5,000 mm, now 7,000 mm",
     "3. R11-PP1-P3 to R12-PP1-P5",
@@ -63,8 +34,10 @@ test "new lengths are listed, and Esc goes on to picking" {
 }
 
 test "a new tray path and a new route are listed" {
-  var desk = Desk.new(example_text().replace(`"R12", "drop_mm": 650`, `"R11", "drop_mm": 650`))
-  expect listed(desk.press("")) == [
+  var desk = Desk.reopen(
+    plan_file.parse(example_text().replace(`"R12", "drop_mm": 650`, `"R11", "drop_mm": 650`))
+  )
+  expect desk.draw().changes() == [
     "1. R12-PP3-P17 to R23-PP1-P5",
     "Tray path: was 5,250 mm, now 5,850 mm",
     "Old route: R12 > R13 > East > R23",
@@ -73,9 +46,10 @@ test "a new tray path and a new route are listed" {
 }
 
 test "jumpers that are too short or lit are listed as dropped, and their free ends are offered" {
-  var desk =
-    Desk.new(example_text().replace(", 7000, 10000", "").replace(`["P11",`, `["P6", "P11",`))
-  expect listed(desk.press("")) == [
+  var desk = Desk.reopen(
+    plan_file.parse(example_text().replace(", 7000, 10000", "").replace(`["P11",`, `["P6", "P11",`))
+  )
+  expect desk.draw().changes() == [
     "1. R12-PP3-P17 to R23-PP1-P5",
     "Dropped: it needs 5,850 mm, and the longest in stock is 5,000 mm.",
     "2. R13-PP1-P2 to R23-PP1-P6",
@@ -91,8 +65,10 @@ test "jumpers that are cut off, reserved or gone are listed as dropped" {
   room_text = example_text()
     .replace(`"R12", "drop_mm": 650`, `"Attic", "drop_mm": 650`)
     .replace("R11-PP1", "R11-PP2")
-  var desk = Desk.new(room_text, others: [other_order("wed.txt", [("R13-PP1-P2", "R21-PP2-P1")])])
-  expect listed(desk.press("")) == [
+  var desk = Desk.reopen(plan_file.parse(room_text), others: [
+    other_order("wed.txt", [("R13-PP1-P2", "R21-PP2-P1")]),
+  ])
+  expect desk.draw().changes() == [
     "1. R12-PP3-P17 to R23-PP1-P5",
     "Dropped: no tray route joins its ends.",
     "2. R13-PP1-P2 to R23-PP1-P6",
@@ -103,33 +79,34 @@ test "jumpers that are cut off, reserved or gone are listed as dropped" {
 }
 
 test "the list stays up after Enter, and its help says that Esc goes on" {
-  var desk = Desk.new(example_text().replace(`["P11",`, `["P6", "P11",`))
-  screen = desk.press("\r\r\x13")
-  expect listed(screen).has("Dropped: R23-PP1-P6 is lit.") and Fs.files["mon.txt"] == monday_text
+  var desk = Desk.reopen(plan_file.parse(example_text().replace(`["P11",`, `["P6", "P11",`)))
+  screen = desk.press("\r\r{write}")
+  expect screen.changes().has("Dropped: R23-PP1-P6 is lit.")
+    and Fs.files["order.txt"] == monday_text
   expect screen.lines().last() == "escape go on  ctrl+q quit"
   expect desk.press(escape).contains("Plan: 2 jumpers, not written")
 }
 
 test "at the list, no other key changes anything, and Ctrl-Q quits without asking" {
-  var desk = Desk.new(with_slack(400))
-  before = desk.press("")
-  expect desk.press(each("\x13", "\x1a", "\x18", "\x12", "\r", "\t", "r12 ", "w")) == before
+  var desk = Desk.reopen(with_slack(400))
+  before = desk.draw().text()
+  expect desk.press(each(write, undo, take_out, put_back, "\r", tab, "r12 ", "w")).text() == before
   expect desk.app.picker.plan.jumpers.size == 3 and not desk.session.has_quit()
 
-  _ = desk.press("\x11")
-  expect desk.session.has_quit() and Fs.files["mon.txt"] == monday_text
+  _ = desk.press(quit)
+  expect desk.session.has_quit() and Fs.files["order.txt"] == monday_text
 }
 
 // Ctrl-C and Ctrl-Q end the session, and Esc goes on.
-type StrayKey = u8 where it < 128 and it != 0x03 and it != 0x11 and it != 0x1b
+type StrayKey = u8 where it < 128 and it != interrupt[0] and it != quit[0] and it != escape[0]
 
 test "whatever is typed before Esc, the list stays up and the order keeps its jumpers" (
   keys: List<StrayKey>,
 ) {
-  var desk = Desk.new(example_text().replace(`["P11",`, `["P6", "P11",`))
-  before = desk.press("")
-  expect desk.press("{keys.map(key => "{Char(key)}").join("")}\x13") == before
-  expect Fs.files["mon.txt"] == monday_text
+  var desk = Desk.reopen(plan_file.parse(example_text().replace(`["P11",`, `["P6", "P11",`)))
+  before = desk.draw().text()
+  expect desk.press("{keys.map(key => "{Char(key)}").join("")}{write}").text() == before
+  expect Fs.files["order.txt"] == monday_text
 }
 
 // Returns words that are numbered, so that no two rows of the list are alike.
@@ -151,11 +128,11 @@ test "all of a list can be read at 80 by 24, however many and however tall its j
     route: "A",
   })
 
-  var desk = Desk.new(example_text(), WorkOrder { slack_mm: 0, entries })
+  var desk = Desk.reopen(example_room(), WorkOrder { slack_mm: 0, entries })
   key = [down, page_down][rng.below(2)]
-  var rows = listed(desk.press("")), seen = copy rows
+  var rows = desk.draw().changes(), seen = copy rows
   loop {
-    next = listed(desk.press(key))
+    next = desk.press(key).changes()
     if next == rows { break }
     var overlap = next.size
     while rows.last_items(overlap) != next[..overlap] { overlap -= 1 }
@@ -174,7 +151,7 @@ test "all of a list can be read at 80 by 24, however many and however tall its j
 }
 
 test "the list can be drawn on a screen of any size" (columns: u8, rows: u8) {
-  var desk = Desk.new(with_slack(400))
+  var desk = Desk.reopen(with_slack(400))
   desk.session.resize((Int(columns), Int(rows)))
   _ = desk.press("{page_down}{escape}")
   expect desk.app.is_picking()
@@ -182,15 +159,15 @@ test "the list can be drawn on a screen of any size" (columns: u8, rows: u8) {
 
 test "a reopened order that another program has added to is left alone, and the screen says so" {
   run_as_written()
-  var desk = Desk.new(example_text())
-  Fs.files["mon.txt"].extend("Done up to 2\n")
-  expect desk.press("\x13").contains("Not written: someone else")
-  expect Fs.files["mon.txt"] == "{monday_text}Done up to 2\n"
+  var desk = Desk.reopen(example_room())
+  Fs.files["order.txt"].extend("Done up to 2\n")
+  expect desk.press(write).contains("Not written: someone else")
+  expect Fs.files["order.txt"] == "{monday_text}Done up to 2\n"
 }
 
 test "a note at the end of a row can't be told from a route, so it's listed as the old route" {
   found = order_reader.parse(monday_text.replace("R11 > R12", "R11 > R12  done"))
-  var desk = Desk.new(example_text(), found)
-  expect listed(desk.press(""))
+  var desk = Desk.reopen(example_room(), found)
+  expect desk.draw().changes()
     == ["3. R11-PP1-P3 to R12-PP1-P5", "Old route: R11 > R12  done", "New route: R11 > R12"]
 }

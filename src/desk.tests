@@ -1,16 +1,35 @@
 // Drives the screen with no terminal. A test that uses a Desk has to provide a fake disk.
+import system { FakeDisk }
 import extra/term_ui as ui
 import ./app { App }
 import ./other_orders { OtherOrder }
 import ./room { Room }
+import ./sample { monday, monday_text }
 import ./screen { Screen }
 import ./view
+import ./work_order { WorkOrder }
 
 pub type Desk { pub readonly app: App, pub session: ui.Session }
 
 // Starts a new order, order.txt.
 pub fn Desk.new(take room: Room, others: [OtherOrder] = [], size: (Int, Int) = (80, 24)) -> Desk {
   Desk { app: App.new(room, "order.txt", others), session: ui.Session.new(size) }
+}
+
+// Reopens order.txt, in which this order was `found`.
+pub fn Desk.reopen(
+  take room: Room,
+  found: WorkOrder = monday(),
+  others: [OtherOrder] = [],
+  size: (Int, Int) = (80, 24),
+) -> Desk {
+  Desk { app: App.reopen(room, "order.txt", found, others), session: ui.Session.new(size) }
+}
+
+pub fn disk_with_monday() -> FakeDisk {
+  var disk = FakeDisk.new()
+  disk.files["order.txt"] = copy monday_text.bytes
+  disk
 }
 
 // Sends the keys together, and returns the screen that results.

@@ -21,3 +21,32 @@ pub fn Screen.highlighted(self) -> List<Text> {
   runs = @frame.runs().flat_map(row => row.filter(run => run.style.color == :yellow))
   runs.map(run => copy run.text)
 }
+
+// The list of ports has the text, the count and then the ports, one to a row.
+pub fn Screen.typed(self) -> Text { @pane(:left)[0] }
+
+pub fn Screen.offered(self) -> List<Text> { filled(@pane(:left)[2..]) }
+
+// Returns the two ends of each of the plan's rows.
+pub fn Screen.plan(self) -> List<Text> {
+  filled(@pane(:right)).map(row => copy row.cut_text("  ").0)
+}
+
+pub fn Screen.is_written(self) -> Bool { not @contains("not written") }
+
+// Returns the rows of the list after reopening, which is then the only pane.
+pub fn Screen.changes(self) -> List<Text> { filled(@pane(:left)) }
+
+table Side | borders_before: Size {
+  left     | 1
+  right    | 3
+}
+
+// Returns each row inside a pane's border, less any scroll bar.
+fn Screen.pane(self, side: Side) -> List<Text> {
+  @text().replace("┃", " ").lines().filter_map(line => {
+    line.split_text("│").get(side.borders_before).map(row => copy row.trim())
+  })
+}
+
+fn filled(rows: [Text]) -> List<Text> { rows.filter(row => not row.is_empty()) }
