@@ -43,6 +43,8 @@ pub fn Desk.draw(edit self) -> Screen {
   Screen { frame }
 }
 
+pub fn Desk.is_searching(self) -> Bool { @session.focused_name() != "plan" }
+
 // Returns the labels of all the ports that are offered, whether or not they fit on the screen.
 pub fn Desk.all_offered(self) -> List<Text> {
   @app.picker.offered.map(port => copy @app.label(port))

@@ -18,3 +18,8 @@ pub const redraw = "\x0c"     // Ctrl-L
 pub const take_out = "\x18"   // Ctrl-X
 pub const undo = "\x1a"       // Ctrl-Z
 pub const write = "\x13"      // Ctrl-S
+
+// The mouse, over the list of ports. The screen's top row is 1.
+pub const wheel_down = "\x1b[<65;5;5M"
+
+pub fn click(row: Int) -> Text { "\x1b[<0;5;{row}M" }

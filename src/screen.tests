@@ -1,6 +1,7 @@
 // Reads a screen as the technician does.
 import extra/term_ui as ui
 import extra/tui { Frame }
+import ./generated { cells }
 
 pub data Screen { frame: Frame }
 
@@ -25,17 +26,27 @@ pub fn Screen.highlighted(self) -> List<Text> {
 // The list of ports has the text, the count and then the ports, one to a row.
 pub fn Screen.typed(self) -> Text { @pane(:left)[0] }
 
+pub fn Screen.count(self) -> Text { @pane(:left)[1] }
+
+pub fn Screen.top_row(self) -> Text { @pane(:left)[2] }
+
 pub fn Screen.offered(self) -> List<Text> { filled(@pane(:left)[2..]) }
 
-// Returns the two ends of each of the plan's rows.
-pub fn Screen.plan(self) -> List<Text> {
-  filled(@pane(:right)).map(row => copy row.cut_text("  ").0)
-}
+// Each of the plan's rows has a jumper's two ends, and then its length.
+pub fn Screen.plan_rows(self) -> List<List<Text>> { filled(@pane(:right)).map(row => cells(row)) }
+
+// Returns just the ends.
+pub fn Screen.plan(self) -> List<Text> { @plan_rows().map(row => copy row[0]) }
 
 pub fn Screen.is_written(self) -> Bool { not @contains("not written") }
 
 // Returns the rows of the list after reopening, which is then the only pane.
 pub fn Screen.changes(self) -> List<Text> { filled(@pane(:left)) }
+
+// Whether the proposal has a row with this name and value.
+pub fn Screen.proposes(self, name: Text, value: Text) -> Bool {
+  @lines().any(line => line.split_text("│").any(row => cells(row) == [name, value]))
+}
 
 table Side | borders_before: Size {
   left     | 1

@@ -1,15 +1,15 @@
 // A technician presses keys at random in a generated room, and goes by what's on the screen.
 import random
 import system { FakeDisk }
-import extra/term_ui as ui
-import extra/tui { Frame }
 import ./app { App }
+import ./desk { Desk }
 import ./generated { ModelJumper, ModelRoom, cells, model_mm }
+import ./keys
 import ./order_reader
 import ./other_orders { OtherOrder }
 import ./plan_file
 import ./pointing { folded, model_pointed_at }
-import ./view
+import ./screen { Screen }
 
 with Fs, Disk, FileInfo, FileControl = FakeDisk.new()
 
@@ -35,21 +35,20 @@ type Manner = random | aimed | reworking
 
 fn Step.keys(self) -> Text {
   match self {
-    :type_text(keys) | :move(keys) => keys
-    :backspace => "\x7f"
+    :type_text(text) | :move(text) => text
+    :backspace => keys.backspace
     :enter => "\r"
-    :escape => "\x1b"
-    :undo => "\x1a"
-    :take_out => "\x18"
-    :put_back => "\x12"
-    :write => "\x13"
+    :escape => keys.escape
+    :undo => keys.undo
+    :take_out => keys.take_out
+    :put_back => keys.put_back
+    :write => keys.write
   }
 }
 
 const fragments: List<Text> = ["r", "R1", "p", "1", "2", "-", " ", "e", "p2 r", "11 "]
 
-// Up, Down, Page Up, Page Down and the wheel.
-const moves: List<Text> = ["\x1b[A", "\x1b[B", "\x1b[5~", "\x1b[6~", "\x1b[<65;5;5M"]
+const moves: List<Text> = [keys.up, keys.down, keys.page_up, keys.page_down, keys.wheel_down]
 
 // A session in the words of SPEC.md, README.md and NOTES.md.
 data Model {
@@ -70,7 +69,7 @@ data Model {
 }
 
 fn Model.some_step(self, edit rng: random.Rng, is_searching: Bool) -> Step {
-  if not is_searching and rng.below(2) == 0 { return :move("\t") }
+  if not is_searching and rng.below(2) == 0 { return :move(keys.tab) }
   if @offered().is_empty() and not @typed.is_empty() and rng.below(2) == 0 { return :escape }
 
   match rng.below(43) {
@@ -78,8 +77,8 @@ fn Model.some_step(self, edit rng: random.Rng, is_searching: Bool) -> Step {
     5..=7 => :type_text(@room.ports[rng.below(@room.ports.size)].label)
     8 => :backspace
     9..=15 => :move(moves[rng.below(moves.size)])
-    16..=17 => :move("\x1b[<0;5;{4 + rng.below(port_rows)}M")  // a click on one of the ports
-    18 => :move("\t")
+    16..=17 => :move(keys.click(4 + rng.below(port_rows)))  // on one of the ports
+    18 => :move(keys.tab)
     19..=21 => :escape
     22..=23 => :undo
     24..=26 => :write
@@ -99,7 +98,7 @@ fn Model.some_aimed_step(self, edit rng: random.Rng) -> Step {
   match rng.below(10) {
     0..=3 => :escape
     4 => :undo
-    5 => :move("\x1b[B")
+    5 => :move(keys.down)
     else => :enter
   }
 }
@@ -125,7 +124,7 @@ fn Model.some_reworking_step(self, edit rng: random.Rng) -> Step {
     7 => :undo
     8 => :write
     9 => :escape
-    10 => :move("\x1b[B")
+    10 => :move(keys.down)
     else => :enter
   }
 }
@@ -268,40 +267,31 @@ fn Model.choose(edit self, label: Str) {
   }
 }
 
-// Returns each line's text between its border at this position and the next, less any scroll bar.
-fn pane(frame: Frame, border: Size) -> List<Text> {
-  frame.text().replace("┃", " ").lines().filter_map(line => {
-    line.split_text("│").get(border + 1).map(text => copy text.trim())
-  })
+fn Model.expect_proposal(self, screen: Screen, proposal: ModelJumper) {
+  expect screen.proposes("From", proposal.first) and screen.proposes("To", proposal.second)
+  expect screen.proposes("Tray path", model_mm(proposal.path_mm))
+  expect screen.proposes("Needs", model_mm(proposal.path_mm + 2 * @room.slack_mm))
+  expect screen.proposes("Jumper", model_mm(proposal.length_mm))
 }
 
-fn Model.expect_proposal(self, frame: Frame, proposal: ModelJumper) {
-  rows = frame.text().lines().flat_map(line => line.split_text("│").map(text => cells(text)))
-  expect rows.has(["From", proposal.first]) and rows.has(["To", proposal.second])
-  expect rows.has(["Tray path", model_mm(proposal.path_mm)])
-  expect rows.has(["Needs", model_mm(proposal.path_mm + 2 * @room.slack_mm)])
-  expect rows.has(["Jumper", model_mm(proposal.length_mm)])
-}
-
-fn Model.expect_ports(self, frame: Frame, is_searching: Bool) {
+fn Model.expect_ports(self, screen: Screen, is_searching: Bool) {
   title = if @first is some(first) { "Second end, from {first}" } else { "First end" }
-  expect frame.text().starts_with("╭ {title} ─")
+  expect screen.text().starts_with("╭ {title} ─")
 
-  lines = pane(frame, 0)
   offered = @offered()
   if @typed.char_count() < input_columns {
-    expect lines[0] == if @typed.is_empty() { "Type part of a label" } else { @typed.trim() }
+    expect screen.typed() == if @typed.is_empty() { "Type part of a label" } else { @typed.trim() }
   } else {
-    expect not lines[0].is_empty() and @typed.trim().ends_with(lines[0])
+    expect not screen.typed().is_empty() and @typed.trim().ends_with(screen.typed())
   }
 
-  expect lines[1].starts_with("{offered.size} free port")
+  expect screen.count().starts_with("{offered.size} free port")
 
-  listed = Set.of(lines[2..].filter(line => not line.is_empty()))
+  listed = Set.of(screen.offered())
   expect listed.size == min(offered.size, port_rows) and Set.of(offered).has_all(listed)
 
   // Enter takes the selected row, so the technician has to be able to see which one that is.
-  selected = ui.highlighted_text(frame).trim()
+  selected = screen.selected()
   expect if is_searching and not offered.is_empty() {
     listed.has(selected)
   } else {
@@ -310,20 +300,20 @@ fn Model.expect_ports(self, frame: Frame, is_searching: Bool) {
 }
 
 // The top row is a port that the text points at, or else the screen says why it can't be.
-fn Model.expect_pointing(self, frame: Frame) {
+fn Model.expect_pointing(self, screen: Screen) {
   wanted = @pointed_at().filter(label => @can_choose(label))
-  expect wanted.is_empty() or wanted.has(pane(frame, 0)[2])
-  expect notice(frame) == (@warning() else "")
+  expect wanted.is_empty() or wanted.has(screen.top_row())
+  expect notice(screen) == (@warning() else "")
 }
 
-fn notice(frame: Frame) -> Text { frame.text().lines()[screen_size.1 - 2] }
+fn notice(screen: Screen) -> Text { screen.lines()[screen_size.1 - 2] }
 
-fn Model.expect_plan(self, frame: Frame) {
-  expect frame.text().contains("Plan: {@jumpers.size} jumper")
-  expect frame.text().contains(", not written")
+fn Model.expect_plan(self, screen: Screen) {
+  expect screen.contains("Plan: {@jumpers.size} jumper")
+  expect screen.contains(", not written")
     == (@stale_order is not none or @jumpers != (@written else []))
 
-  shown = pane(frame, 2).map(line => cells(line).join(", ")).filter(line => not line.is_empty())
+  shown = screen.plan_rows().map(row => row.join(", "))
   rows = @jumpers.map(jumper => "{jumper.first} to {jumper.second}, {model_mm(jumper.length_mm)}")
   expect shown.size == min(rows.size, plan_rows)
   expect any skipped in 0..=rows.size - shown.size { rows[skipped..skipped + shown.size] == shown }
@@ -342,25 +332,14 @@ fn Model.expect_file(self) {
   }
 }
 
-type Desk { app: App, session: ui.Session }
-
-fn Desk.new(room: ModelRoom) -> Desk {
-  Desk {
-    app: App.new(plan_file.parse(room.plan_text), "order.txt"),
-    session: ui.Session.new(screen_size),
-  }
+fn new_desk(room: ModelRoom) -> Desk {
+  Desk.new(plan_file.parse(room.plan_text), size: screen_size)
 }
-
-fn Desk.draw(edit self) -> Frame {
-  @session.render((edit provider) => with ui.View = edit provider { view.show(edit @app) })
-}
-
-fn Desk.is_searching(self) -> Bool { @session.focused_name() != "plan" }
 
 // Checks the screen and the file after every step, and returns the steps.
 fn play(edit model: Model, take desk: Desk, seed: u64, manner: Manner = :random) -> List<Step> {
   var rng = random.new(seed), steps = List<Step>()
-  var frame = desk.draw()
+  var screen = desk.draw()
   for _ in 0..60 {
     step = match manner {
       :random => model.some_step(edit rng, desk.is_searching())
@@ -368,7 +347,7 @@ fn play(edit model: Model, take desk: Desk, seed: u64, manner: Manner = :random)
       :reworking => model.some_reworking_step(edit rng)
     }
 
-    selected = ui.highlighted_text(frame).trim()
+    selected = screen.selected()
     offered_before = model.offered()
     refusal = if step is :enter and desk.is_searching() and desk.app.selected == 0 {
       model.warning()
@@ -377,24 +356,23 @@ fn play(edit model: Model, take desk: Desk, seed: u64, manner: Manner = :random)
     }
 
     model.take_step(step, desk.is_searching(), selected, is_on_top: desk.app.selected == 0)
-    desk.session.send_keys(step.keys())
-    frame = desk.draw()
+    screen = desk.press(step.keys())
     steps.push(step)
 
-    expect frame.text().contains("Add this jumper?") == (model.proposal is not none)
+    expect screen.contains("Add this jumper?") == (model.proposal is not none)
     if model.proposal is some(proposal) {
-      model.expect_proposal(frame, proposal)
+      model.expect_proposal(screen, proposal)
     } else {
-      model.expect_ports(frame, desk.is_searching())
-      model.expect_plan(frame)
-      if step is :type_text(_) and desk.is_searching() { model.expect_pointing(frame) }
-      if refusal is some(reason) { expect notice(frame) == "Refused: {reason}" }
-      if model.answer is some(answer) { expect notice(frame) == answer }
+      model.expect_ports(screen, desk.is_searching())
+      model.expect_plan(screen)
+      if step is :type_text(_) and desk.is_searching() { model.expect_pointing(screen) }
+      if refusal is some(reason) { expect notice(screen) == "Refused: {reason}" }
+      if model.answer is some(answer) { expect notice(screen) == answer }
     }
 
     // When the list changes, the selection mustn't stay at a position that's now another port's.
     if model.offered() != offered_before and desk.is_searching() {
-      expect desk.app.selected == 0 and ui.highlighted_text(frame).trim() == pane(frame, 0)[2]
+      expect desk.app.selected == 0 and screen.selected() == screen.top_row()
     }
 
     model.expect_file()
@@ -409,20 +387,20 @@ test "Enter takes the row that's selected, and the jumper that's shown is accept
   run_as_written()
   set_time_limit(120s)
   var model = Model { room: ModelRoom.new(seed) }
-  steps = play(edit model, Desk.new(model.room), seed)
+  steps = play(edit model, new_desk(model.room), seed)
   expect_same_when_hurried(model, steps)
 }
 
 // Keys that arrive together, as on a slow link, do the same.
 fn expect_same_when_hurried(model: Model, steps: [Step]) {
   _ = Fs.files.swap_remove("order.txt")
-  var hurried = Desk.new(model.room)
+  var hurried = new_desk(model.room)
   for step in steps { hurried.session.send_keys(step.keys()) }
-  frame = hurried.draw()
+  screen = hurried.draw()
   if model.proposal is some(proposal) {
-    model.expect_proposal(frame, proposal)
+    model.expect_proposal(screen, proposal)
   } else {
-    model.expect_plan(frame)
+    model.expect_plan(screen)
   }
 
   model.expect_file()
@@ -432,7 +410,7 @@ test "the top row is a port that the text points at, or else Enter is refused" (
   run_as_written()
   set_time_limit(120s)
   var model = Model { room: ModelRoom.new(seed) }
-  _ = play(edit model, Desk.new(model.room), seed, :aimed)
+  _ = play(edit model, new_desk(model.room), seed, :aimed)
 }
 
 test "jumpers are taken out and put back in their places, and the others stay as they are" (
@@ -441,7 +419,7 @@ test "jumpers are taken out and put back in their places, and the others stay as
   run_as_written()
   set_time_limit(120s)
   var model = Model { room: ModelRoom.new(seed) }
-  steps = play(edit model, Desk.new(model.room), seed, :reworking)
+  steps = play(edit model, new_desk(model.room), seed, :reworking)
   expect_same_when_hurried(model, steps)
 }
 
@@ -541,17 +519,16 @@ test "a reopened order's jumpers are each kept or listed, and then the session i
 
   Fs.files["order.txt"] = copy found.bytes
   room = plan_file.parse(model.room.plan_text)
-  app = App.reopen(room, "order.txt", order_reader.parse(found), other_orders)
 
   // This screen is tall enough for the whole list.
-  var desk = Desk { app, session: ui.Session.new((100, 40)) }
-  frame = desk.draw()
-  is_listing = not frame.text().contains("First end")
-  rows = if is_listing { pane(frame, 0).filter(row => not row.is_empty()) } else { [] }
+  var desk = Desk.reopen(room, order_reader.parse(found), other_orders, (100, 40))
+  screen = desk.draw()
+  is_listing = not screen.contains("First end")
+  rows = if is_listing { screen.changes() } else { [] }
   expect is_listing == not rows.is_empty()
   model.expect_changes(rows, jumpers, found, today)
 
-  if is_listing { desk.session.send_keys(Step.escape.keys()) }
+  if is_listing { desk.session.send_keys(keys.escape) }
   desk.session.resize(screen_size)
   model.expect_plan(desk.draw())
   _ = play(edit model, desk, seed, Manner.all[rng.below(Manner.all.size)])
