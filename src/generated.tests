@@ -1,5 +1,6 @@
 // Rooms made from a seed, with a slow, plain model of each. The model uses none of the program.
 import random
+import ./room_file { FilePanel, FileTray, RoomFile }
 
 pub data ModelPort { label: Text, is_lit: Bool, point: Size, drop_mm: Int }
 data ModelTray { from: Size, to: Size, length_mm: Int }
@@ -27,10 +28,8 @@ fn some_length(edit rng: random.Rng, most: Int) -> Int {
   250 * rng.below(most / 250 + 1) + if rng.below(6) == 0 { 1 } else { 0 }
 }
 
-fn quoted(names: [Text]) -> Text { names.map(name => "\"{name}\"").join(", ") }
-
 pub fn ModelRoom.new(seed: u64) -> ModelRoom {
-  var rng = random.new(seed), ports = List<ModelPort>(), panel_entries = List<Text>()
+  var rng = random.new(seed), ports = List<ModelPort>(), entries = List<FilePanel>()
   var panels = copy panel_names
   rng.shuffle(edit panels)
   for panel in panels[..2 + rng.below(4)] {
@@ -45,10 +44,7 @@ pub fn ModelRoom.new(seed: u64) -> ModelRoom {
       ports.push(ModelPort { label: "{panel}-{name}", is_lit, point, drop_mm })
     }
 
-    place = "\"tray_point\": \"T{point}\", \"drop_mm\": {drop_mm}"
-    panel_entries.push(
-      "\{\"name\": \"{panel}\", {place}, \"ports\": [{quoted(names)}], \"lit\": [{quoted(lit)}]}"
-    )
+    entries.push(FilePanel { name: panel, tray_point: "T{point}", drop_mm, ports: names, lit })
   }
 
   trays = List.filled_by(3 + rng.below(6), _ => ModelTray {
@@ -59,23 +55,18 @@ pub fn ModelRoom.new(seed: u64) -> ModelRoom {
 
   stock_mm = List.filled_by(2 + rng.below(5), _ => 750 + some_length(edit rng, 5000))
   slack_mm = some_length(edit rng, 250)
-  plan_text = plan_json(slack_mm, stock_mm, trays, panel_entries)
+  plan_text = plan_json(slack_mm, stock_mm, trays, entries)
   ModelRoom { plan_text, ports, trays, stock_mm, slack_mm }
 }
 
-fn plan_json(slack_mm: Int, stock_mm: [Int], trays: [ModelTray], panel_entries: [Text]) -> Text {
-  tray_entries = trays.map(tray => {
-    "\{\"from\": \"T{tray.from}\", \"to\": \"T{tray.to}\", \"length_mm\": {tray.length_mm}}"
+fn plan_json(slack_mm: Int, stock_mm: [Int], trays: [ModelTray], panels: [FilePanel]) -> Text {
+  entries = trays.map(tray => FileTray {
+    from: "T{tray.from}",
+    to: "T{tray.to}",
+    length_mm: tray.length_mm,
   })
 
-  """
-    \{
-      "slack_mm": {slack_mm},
-      "stock_mm": {stock_mm},
-      "trays": [{tray_entries.join(", ")}],
-      "panels": [{panel_entries.join(", ")}]
-    }
-    """
+  RoomFile { slack_mm, stock_mm, trays: entries, panels }.text()
 }
 
 // Returns the room after up to three changes.
@@ -100,11 +91,16 @@ pub fn ModelRoom.some_days_later(self, edit rng: random.Rng) -> ModelRoom {
   room
 }
 
-fn own_panel(port: ModelPort) -> Text {
+// Each port gets a panel of its own, so that its label and its drop can change by themselves.
+fn own_panel(port: ModelPort) -> FilePanel {
   (panel, some(name)) = port.label.cut_last('-') else panic("a label has a dash")
-  place = "\"tray_point\": \"T{port.point}\", \"drop_mm\": {port.drop_mm}"
-  lit = if port.is_lit { "\"{name}\"" } else { "" }
-  "\{\"name\": \"{panel}\", {place}, \"ports\": [\"{name}\"], \"lit\": [{lit}]}"
+  FilePanel {
+    name: panel,
+    tray_point: "T{port.point}",
+    drop_mm: port.drop_mm,
+    ports: [name],
+    lit: if port.is_lit { [name] } else { [] },
+  }
 }
 
 // Returns up to this many jumpers that could be in one plan.

@@ -4,6 +4,7 @@ import sockets { FakeSignals }
 import system { FakeDisk, FakeEnv, FakeLog, FakeStdin, FakeStdout }
 import unix { FakeTerminal }
 import ./keys { escape, interrupt, quit, redraw, undo, write }
+import ./room_file { FilePanel, RoomFile }
 import ./sample { example_text, monday_text, plan_text, plan_with }
 
 const add_jumper = "r1 p2\rr2-\r\r"
@@ -333,18 +334,14 @@ test "a reopened order is skipped among the others, whose ports it then gives up
   expect Fs.files["mon.txt"].contains("2  R11-PP1-P3")
 }
 
-const odd_room = """
-  \{
-    "slack_mm": 0, "stock_mm": [1000], "trays": [],
-    "panels": [
-      \{"name": "Hall  2 東", "tray_point": "X > Y", "drop_mm": 0, "ports": ["A  1", "1,000 mm"], "lit": []}
-    ]
-  }
-  """
+fn odd_room() -> RoomFile {
+  panel = FilePanel { name: "Hall  2 東", tray_point: "X > Y", ports: ["A  1", "1,000 mm"] }
+  RoomFile { stock_mm: [1000], panels: [panel] }
+}
 
 test "an order with odd labels, or with no jumpers, can be reopened and planned around" {
   start_with_monday("room.json odd.txt")
-  put_file("room.json", odd_room)
+  put_file("room.json", odd_room().text())
   (keys, plan_title, free) =
     each(("\r\r\r", "Plan: 1 jumper", "0 free"), ("", "Plan: 0 jumpers", "2 free"))
   Stdin.after(1s, "{keys}{write}{quit}")

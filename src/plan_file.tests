@@ -1,10 +1,16 @@
+import ./room_file { FilePanel, FileTray, RoomFile }
 import ./sample { plan_text, port_id, sample_room }
+
+// Returns why a plan file is refused, or "" if it's accepted.
+fn refusal_of(text: Str) -> Text {
+  _ = parse(text) catch e { return e.reason }
+  ""
+}
 
 // Returns why the sample is refused once `before` has been changed to `after`.
 fn refusal(before: Str, after: Str) -> Text {
   expect plan_text.contains(before)
-  _ = parse(plan_text.replace(before, after)) catch e { return e.reason }
-  "it was accepted"
+  refusal_of(plan_text.replace(before, after))
 }
 
 test "a port has its panel's name and place, and is lit only if its own panel says so" {
@@ -90,22 +96,20 @@ fn SomePanel.has_stray(self) -> Bool {
   @also_lit is some(name) and not @ports.any(port => port.name == name)
 }
 
-fn SomePanel.json(self, tray_point: Str) -> Text {
-  var lit_names = @ports.filter(port => port.is_lit).map(port => port.name)
-  if @also_lit is some(name) { lit_names.push(name) }
+fn SomePanel.at(self, tray_point: Str) -> FilePanel {
+  var lit = @ports.filter(port => port.is_lit).map(port => copy port.name.text)
+  if @also_lit is some(name) { lit.push(name.text) }
 
-  ports = @ports.map(port => "\"{port.name.text}\"").join(", ")
-  lit = lit_names.map(name => "\"{name.text}\"").join(", ")
-  place = "\"tray_point\": \"{tray_point}\", \"drop_mm\": {@drop_mm}"
-  "\{\"name\": \"{@name.text}\", {place}, \"ports\": [{ports}], \"lit\": [{lit}]}"
+  ports = @ports.map(port => copy port.name.text)
+  FilePanel { name: @name.text, tray_point, drop_mm: @drop_mm, ports, lit }
 }
 
 test "a file is refused just when labels clash or a lit port is missing, and else is read exactly" (
   panels: Few<SomePanel>,
 ) {
-  var entries = List<Text>(), expected = List<Port>(), keys = Set<Text>()
+  var file = RoomFile {}, expected = List<Port>(), keys = Set<Text>()
   for at, panel in panels {
-    entries.push(panel.json("T{at}"))
+    file.panels.push(panel.at("T{at}"))
     for port in panel.ports {
       _ = keys.add("{panel.name.key}-{port.name.key}")
       expected.push(Port {
@@ -117,11 +121,10 @@ test "a file is refused just when labels clash or a lit port is missing, and els
     }
   }
 
-  text = `{"slack_mm": 0, "stock_mm": [], "trays": [], "panels": [` + entries.join(", ") + "]}"
   if keys.size == expected.size and not panels.any(panel => panel.has_stray()) {
-    expect parse(text).ports.by_id.values == expected
+    expect parse(file.text()).ports.by_id.values == expected
   } else {
-    expect parse(text) fails Invalid { .. }
+    expect parse(file.text()) fails Invalid { .. }
   }
 }
 
@@ -139,19 +142,12 @@ test "a file is refused just when it spells a tray point in two ways, and both a
   trays: Few<(PointName, PointName)>,
   panels: Few<PointName>,
 ) {
-  tray_entries = trays.map(((from, to)) => {
-    "\{\"from\": \"{from.text}\", \"to\": \"{to.text}\", \"length_mm\": 1}"
-  })
-
-  panel = SomePanel { name: :upper, drop_mm: 0, ports: [], also_lit: none }
-  panel_entries = panels.map(point => panel.json(point.text))
-  lists = "\"trays\": [{tray_entries.join(", ")}], \"panels\": [{panel_entries.join(", ")}]"
-  reason = {
-    _ = parse("\{\"slack_mm\": 0, \"stock_mm\": [], {lists}}")
-    ""
-  } catch e {
-    e.reason
-  }
+  reason = refusal_of(
+    RoomFile {
+      trays: trays.map(((from, to)) => FileTray { from: from.text, to: to.text, length_mm: 1 }),
+      panels: panels.map(point => FilePanel { name: "A", tray_point: point.text }),
+    }.text()
+  )
 
   points = trays.flat_map(((from, to)) => [from, to]) + panels
   expect reason.is_empty() == not has_clash(points)

@@ -1,10 +1,11 @@
-// A small room for the tests of every module.
+// The rooms, orders and plans that the tests of several modules share.
 import ./jumper
 import ./order_reader
 import ./other_orders { OtherOrder }
 import ./plan { Plan }
 import ./plan_file
 import ./room { PortId, Room }
+import ./room_file { FilePanel, RoomFile }
 import ./work_order { Entry, WorkOrder }
 
 // R1 to R2 takes exactly a 3,000 mm jumper, and R2 to R3 one of 10,000 mm. R1 to R3 needs a
@@ -70,16 +71,12 @@ pub fn sample_room() -> Room {
 
 // Returns a room with these panels, each given as its name, its ports and those that are lit.
 pub fn room_of(panels: [(Str, Str, Str)]) -> Room {
-  entries = panels.map(((name, ports, lit)) => {
-    place = `"tray_point": "A", "drop_mm": 0`
-    "\{\"name\": \"{name}\", {place}, \"ports\": {json_list(ports)}, \"lit\": {json_list(lit)}}"
-  })
-
-  lengths = `"slack_mm": 0, "stock_mm": [1000], "trays": []`
-  plan_file.parse("\{{lengths}, \"panels\": [{entries.join(", ")}]}") catch e {
-    panic("{e.reason}")
-  }
+  entries =
+    panels.map(((name, ports, lit)) => FilePanel { name, ports: names(ports), lit: names(lit) })
+  RoomFile { stock_mm: [1000], panels: entries }.room()
 }
+
+fn names(words: Str) -> List<Text> { words.words().map(word => copy word) }
 
 // The hall's number, and another panel's, are the same as one rack's.
 pub fn hall_two() -> Room {
@@ -89,8 +86,6 @@ pub fn hall_two() -> Room {
     ("DC1-HALL2-R12-PP2", "P7 P8", ""),
   ])
 }
-
-fn json_list(words: Str) -> Text { "[{words.words().map(word => "\"{word}\"").join(", ")}]" }
 
 pub fn port_id(room: Room, label: Str) -> PortId { room.find(label) else panic("no such port") }
 
