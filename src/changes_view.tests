@@ -2,25 +2,20 @@ import random
 import ./desk { Desk, disk_with_monday }
 import ./keys { down, escape, interrupt, page_down, put_back, quit, tab, take_out, undo, write }
 import ./order_reader
-import ./plan_file
-import ./sample { example_room, example_text, monday_text, other_order }
+import ./sample { example_file, example_room, monday_text, other_order }
 import ./work_order { WorkOrder }
 
 with Fs, Disk, FileInfo, FileControl = disk_with_monday()
 
-fn with_slack(slack_mm: Int) -> Room {
-  plan_file.parse(example_text().replace(`"slack_mm": 300`, "\"slack_mm\": {slack_mm}"))
-}
-
 test "with nothing to list, it goes straight to picking, and is written unless the slack is new" {
   (slack_mm, title) = each((300, "Plan: 3 jumpers ─"), (250, "Plan: 3 jumpers, not written"))
-  var desk = Desk.reopen(with_slack(slack_mm))
+  var desk = Desk.reopen(example_file().with_slack(slack_mm).room())
   screen = desk.draw()
   expect screen.contains("147 free ports") and screen.contains(title)
 }
 
 test "new lengths are listed, and Esc goes on to picking" {
-  var desk = Desk.reopen(with_slack(400))
+  var desk = Desk.reopen(example_file().with_slack(400).room())
   expect desk.draw().changes() == [
     "2. R13-PP1-P2 to R23-PP1-P6",
     "Jumper: was 5,000 mm, now 7,000 mm",
@@ -34,9 +29,7 @@ test "new lengths are listed, and Esc goes on to picking" {
 }
 
 test "a new tray path and a new route are listed" {
-  var desk = Desk.reopen(
-    plan_file.parse(example_text().replace(`"R12", "drop_mm": 650`, `"R11", "drop_mm": 650`))
-  )
+  var desk = Desk.reopen(example_file().with_panel_at("R12-PP3", "R11").room())
   expect desk.draw().changes() == [
     "1. R12-PP3-P17 to R23-PP1-P5",
     "Tray path: was 5,250 mm, now 5,850 mm",
@@ -46,9 +39,8 @@ test "a new tray path and a new route are listed" {
 }
 
 test "jumpers that are too short or lit are listed as dropped, and their free ends are offered" {
-  var desk = Desk.reopen(
-    plan_file.parse(example_text().replace(", 7000, 10000", "").replace(`["P11",`, `["P6", "P11",`))
-  )
+  var desk =
+    Desk.reopen(example_file().with_stock([2000, 3000, 5000]).with_lit("R23-PP1", "P6").room())
   expect desk.draw().changes() == [
     "1. R12-PP3-P17 to R23-PP1-P5",
     "Dropped: it needs 5,850 mm, and the longest in stock is 5,000 mm.",
@@ -62,12 +54,9 @@ test "jumpers that are too short or lit are listed as dropped, and their free en
 }
 
 test "jumpers that are cut off, reserved or gone are listed as dropped" {
-  room_text = example_text()
-    .replace(`"R12", "drop_mm": 650`, `"Attic", "drop_mm": 650`)
-    .replace("R11-PP1", "R11-PP2")
-  var desk = Desk.reopen(plan_file.parse(room_text), others: [
-    other_order("wed.txt", [("R13-PP1-P2", "R21-PP2-P1")]),
-  ])
+  file = example_file().with_panel_at("R12-PP3", "Attic").with_panel_renamed("R11-PP1", "R11-PP2")
+  wednesday = other_order("wed.txt", [("R13-PP1-P2", "R21-PP2-P1")])
+  var desk = Desk.reopen(file.room(), others: [wednesday])
   expect desk.draw().changes() == [
     "1. R12-PP3-P17 to R23-PP1-P5",
     "Dropped: no tray route joins its ends.",
@@ -79,7 +68,7 @@ test "jumpers that are cut off, reserved or gone are listed as dropped" {
 }
 
 test "the list stays up after Enter, and its help says that Esc goes on" {
-  var desk = Desk.reopen(plan_file.parse(example_text().replace(`["P11",`, `["P6", "P11",`)))
+  var desk = Desk.reopen(example_file().with_lit("R23-PP1", "P6").room())
   screen = desk.press("\r\r{write}")
   expect screen.changes().has("Dropped: R23-PP1-P6 is lit.")
     and Fs.files["order.txt"] == monday_text
@@ -88,7 +77,7 @@ test "the list stays up after Enter, and its help says that Esc goes on" {
 }
 
 test "at the list, no other key changes anything, and Ctrl-Q quits without asking" {
-  var desk = Desk.reopen(with_slack(400))
+  var desk = Desk.reopen(example_file().with_slack(400).room())
   before = desk.draw().text()
   expect desk.press(each(write, undo, take_out, put_back, "\r", tab, "r12 ", "w")).text() == before
   expect desk.app.picker.plan.jumpers.size == 3 and not desk.session.has_quit()
@@ -103,7 +92,7 @@ type StrayKey = u8 where it < 128 and it != interrupt[0] and it != quit[0] and i
 test "whatever is typed before Esc, the list stays up and the order keeps its jumpers" (
   keys: List<StrayKey>,
 ) {
-  var desk = Desk.reopen(plan_file.parse(example_text().replace(`["P11",`, `["P6", "P11",`)))
+  var desk = Desk.reopen(example_file().with_lit("R23-PP1", "P6").room())
   before = desk.draw().text()
   expect desk.press("{keys.map(key => "{Char(key)}").join("")}{write}").text() == before
   expect Fs.files["order.txt"] == monday_text
@@ -151,7 +140,7 @@ test "all of a list can be read at 80 by 24, however many and however tall its j
 }
 
 test "the list can be drawn on a screen of any size" (columns: u8, rows: u8) {
-  var desk = Desk.reopen(with_slack(400))
+  var desk = Desk.reopen(example_file().with_slack(400).room())
   desk.session.resize((Int(columns), Int(rows)))
   _ = desk.press("{page_down}{escape}")
   expect desk.app.is_picking()

@@ -1,5 +1,4 @@
-import ./plan_file
-import ./sample { plan_text, port_id, sample_room }
+import ./sample { port_id, sample_file, sample_room }
 
 fn join(room: Room, first: Str, second: Str) -> Jumper {
   between(room, port_id(room, first), port_id(room, second))
@@ -12,9 +11,13 @@ test "a jumper covers both drops, the trays and the slack at both ends" {
 }
 
 test "one more millimetre anywhere takes the next length" {
-  (before, after) = each(("1200", "1201"), ("600", "601"), ("700", "701"), ("250", "251"))
-  room = plan_file.parse(plan_text.replace(before, after))
-  expect join(room, "R1-PP1-P2", "R2-PP1-P1").length_mm == 5000
+  file = each(
+    sample_file().with_tray_length("R1", "R2", 1201),
+    sample_file().with_drop("R1-PP1", 601),
+    sample_file().with_drop("R2-PP1", 701),
+    sample_file().with_slack(251),
+  )
+  expect join(file.room(), "R1-PP1-P2", "R2-PP1-P1").length_mm == 5000
 }
 
 test "a jumper between two ports of one panel goes to the tray and back" {

@@ -5,7 +5,7 @@ import system { FakeDisk, FakeEnv, FakeLog, FakeStdin, FakeStdout }
 import unix { FakeTerminal }
 import ./keys { escape, interrupt, quit, redraw, undo, write }
 import ./room_file { FilePanel, RoomFile }
-import ./sample { example_text, monday_text, plan_text, plan_with }
+import ./sample { example_file, example_text, monday_text, plan_text, plan_with }
 
 const add_jumper = "r1 p2\rr2-\r\r"
 
@@ -151,9 +151,7 @@ fn start_with_monday(command_line: Str) {
 
 // The example room, with one name for East on two of its trays and another on the tray to R23.
 fn with_east_as(usual: Str, other: Str) -> Text {
-  example_text()
-    .replace(`"East", "to": "R23"`, "\"{other}\", \"to\": \"R23\"")
-    .replace("East", usual)
+  example_file().with_tray_start("East", "R23", other).with_point_renamed("East", usual).text()
 }
 
 test "it won't start if a tray point is spelled in two ways, and names both" {
@@ -166,7 +164,7 @@ test "it won't start if a tray point is spelled in two ways, and names both" {
 
 test "it won't start if a panel spells its tray point differently from the trays" {
   start_with_monday("room.json tue.txt")
-  put_file("room.json", example_text().replace(`"tray_point": "R23"`, `"tray_point": "r23"`))
+  put_file("room.json", example_file().with_panel_at("R23-PP1", "r23").text())
   Stdin.after(1s, quit)
   expect main() == 1 and has_logged(`"R23"`) and has_logged(`"r23"`)
 }
@@ -282,7 +280,7 @@ test "after an undo and another jumper, the order is what a single session would
 
 test "stray Enters leave the list up, so Ctrl-S can't drop a jumper unseen" {
   start_with_monday("room.json mon.txt --reopen")
-  put_file("room.json", example_text().replace(`["P11",`, `["P6", "P11",`))
+  put_file("room.json", example_file().with_lit("R23-PP1", "P6").text())
   Stdin.after(1s, "\r\r{write}")
   Stdin.after(2s, quit)
   expect main() == 0 and Fs.files["mon.txt"] == monday_text
@@ -291,7 +289,7 @@ test "stray Enters leave the list up, so Ctrl-S can't drop a jumper unseen" {
 
 fn start_with_more_slack() {
   start_with_monday("room.json mon.txt --reopen")
-  put_file("room.json", example_text().replace(`"slack_mm": 300`, `"slack_mm": 400`))
+  put_file("room.json", example_file().with_slack(400).text())
 }
 
 test "with more slack, the order that's written takes longer jumpers from stock" {

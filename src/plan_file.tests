@@ -1,5 +1,5 @@
 import ./room_file { FilePanel, FileTray, RoomFile }
-import ./sample { plan_text, port_id, sample_room }
+import ./sample { plan_text, port_id, sample_file, sample_room }
 
 // Returns why a plan file is refused, or "" if it's accepted.
 fn refusal_of(text: Str) -> Text {
@@ -7,8 +7,10 @@ fn refusal_of(text: Str) -> Text {
   ""
 }
 
-// Returns why the sample is refused once `before` has been changed to `after`.
-fn refusal(before: Str, after: Str) -> Text {
+fn refusal(file: RoomFile) -> Text { refusal_of(file.text()) }
+
+// This is for mistakes in the JSON itself, which a RoomFile can't hold.
+fn refusal_after_replacing(before: Str, after: Str) -> Text {
   expect plan_text.contains(before)
   refusal_of(plan_text.replace(before, after))
 }
@@ -27,37 +29,40 @@ test "a port has its panel's name and place, and is lit only if its own panel sa
 }
 
 test "a lit port has to be one of its panel's" {
-  expect refusal(`"lit": ["P3"]`, `"lit": ["P03"]`)
+  expect refusal(sample_file().with_lit("R2-PP1", "P03"))
     == "panel R2-PP1 lists P03 as lit, but has no such port"
 }
 
 test "a panel has to say which ports are lit" {
-  expect refusal(`, "lit": ["P3"]`, "") == `"panels[1].lit": is needed`
-  expect refusal(`"lit": ["P3"]`, `"lit": [], "live": ["P3"]`).contains("isn't allowed here")
-  expect refusal(`"lit": ["P3"]`, `"lit": ["P3"], "lit": []`).contains("twice")
+  expect refusal_after_replacing(`, "lit": ["P3"]`, "") == `"panels[1].lit": is needed`
+  expect refusal_after_replacing(`"lit": ["P3"]`, `"lit": [], "live": ["P3"]`)
+    .contains("isn't allowed here")
+  expect refusal_after_replacing(`"lit": ["P3"]`, `"lit": ["P3"], "lit": []`).contains("twice")
 }
 
 test "no two ports have one label, whatever its case" {
-  expect refusal(`"P10"`, `"P2"`) == "two ports have the label R1-PP1-P2"
-  expect refusal("R3-PP1", "r1-pp1") == "two ports have the label r1-pp1-P1"
+  expect refusal(sample_file().with_port("R1-PP1", "P2")) == "two ports have the label R1-PP1-P2"
+  expect refusal(sample_file().with_panel_renamed("R3-PP1", "r1-pp1"))
+    == "two ports have the label r1-pp1-P1"
 }
 
 test "a length is a whole number of millimetres, and isn't negative" {
-  expect refusal("1200", each("1200.5", "-1", "0", "4294967296", `"1200"`))
+  expect refusal_after_replacing("1200", each("1200.5", `"1200"`)).contains("trays[0].length_mm")
+  expect refusal(sample_file().with_tray_length("R1", "R2", each(-1, 0, 4_294_967_296)))
     .contains("trays[0].length_mm")
-  expect refusal("250", "-1").contains("slack_mm")
-  expect refusal("700", "-1").contains("panels[1].drop_mm")
-  expect refusal("2000", "0").contains("stock_mm[1]")
+  expect refusal(sample_file().with_slack(-1)).contains("slack_mm")
+  expect refusal(sample_file().with_drop("R2-PP1", -1)).contains("panels[1].drop_mm")
+  expect refusal(sample_file().with_stock([5000, 0])).contains("stock_mm[1]")
 }
 
 test "a name has to be something that can be read and typed" {
-  expect refusal(`"P10"`, each(`""`, `"P1 "`, `"P\n1"`, `"\u001b[2J"`))
-    .contains("must be printable")
+  name = each("", "P1 ", "P\n1", "\x1b[2J")
+  expect refusal(sample_file().with_port("R1-PP1", name)).contains("must be printable")
 }
 
 test "an invisible character can't give a lit port a twin that's offered" {
   twin = each("P1\u{200b}", "\u{feff}P1", "P\u{ad}1", "P\u{2060}1", "P1\u{fe0f}")
-  expect refusal(`"P10"`, "\"{twin}\"").contains("must be printable")
+  expect refusal(sample_file().with_port("R1-PP1", twin)).contains("must be printable")
 }
 
 test "a file that's cut short is refused" {
@@ -142,12 +147,10 @@ test "a file is refused just when it spells a tray point in two ways, and both a
   trays: Few<(PointName, PointName)>,
   panels: Few<PointName>,
 ) {
-  reason = refusal_of(
-    RoomFile {
-      trays: trays.map(((from, to)) => FileTray { from: from.text, to: to.text, length_mm: 1 }),
-      panels: panels.map(point => FilePanel { name: "A", tray_point: point.text }),
-    }.text()
-  )
+  reason = refusal(RoomFile {
+    trays: trays.map(((from, to)) => FileTray { from: from.text, to: to.text, length_mm: 1 }),
+    panels: panels.map(point => FilePanel { name: "A", tray_point: point.text }),
+  })
 
   points = trays.flat_map(((from, to)) => [from, to]) + panels
   expect reason.is_empty() == not has_clash(points)

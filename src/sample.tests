@@ -1,9 +1,9 @@
 // The rooms, orders and plans that the tests of several modules share.
+import json
 import ./jumper
 import ./order_reader
 import ./other_orders { OtherOrder }
 import ./plan { Plan }
-import ./plan_file
 import ./room { PortId, Room }
 import ./room_file { FilePanel, RoomFile }
 import ./work_order { Entry, WorkOrder }
@@ -27,12 +27,20 @@ pub const plan_text = """
   }
   """
 
-const example_file: [u8] = embed "../examples/room.json"
+pub fn sample_file() -> RoomFile { file_of(plan_text) }
 
-pub fn example_text() -> Text { example_file.utf8_lossy() }
+pub fn sample_room() -> Room { sample_file().room() }
 
-pub fn example_room() -> Room {
-  plan_file.parse(example_text()) catch e { panic("{e.reason}") }
+const example_bytes: [u8] = embed "../examples/room.json"
+
+pub fn example_text() -> Text { example_bytes.utf8_lossy() }
+
+pub fn example_file() -> RoomFile { file_of(example_text()) }
+
+pub fn example_room() -> Room { example_file().room() }
+
+fn file_of(text: Str) -> RoomFile {
+  json.decode_strict<RoomFile>(text) catch e { panic("{e}") }
 }
 
 // An order for the room in examples/, as it was written before orders could be read back.
@@ -63,10 +71,6 @@ pub fn other_order(name: Str, pairs: [(Str, Str)]) -> OtherOrder {
   entries =
     pairs.map(((first, second)) => Entry { first, second, length_mm: 1000, path_mm: 0, route: "A" })
   OtherOrder { name, order: WorkOrder { slack_mm: 0, entries } }
-}
-
-pub fn sample_room() -> Room {
-  plan_file.parse(plan_text) catch e { panic("{e.reason}") }
 }
 
 // Returns a room with these panels, each given as its name, its ports and those that are lit.

@@ -1,8 +1,7 @@
 // Taking jumpers out of Monday's order and putting them back, at 80 by 24.
 import ./desk { Desk, disk_with_monday }
 import ./keys { clear, down, escape, put_back, quit, tab, take_out, undo, write }
-import ./plan_file
-import ./sample { example_room, example_text, hall_two, monday_as_other, monday_text }
+import ./sample { example_file, example_room, hall_two, monday_as_other, monday_text }
 
 const one = "R12-PP3-P17 to R23-PP1-P5"
 const two = "R13-PP1-P2 to R23-PP1-P6"
@@ -219,7 +218,7 @@ test "an earlier jumper isn't put back in place of one that only has the first e
 }
 
 test "a jumper that reopening dropped can't be put back" {
-  room = plan_file.parse(example_text().replace(`["P11",`, `["P6", "P11",`))
+  room = example_file().with_lit("R23-PP1", "P6").room()
   var desk = Desk.reopen(room)
   _ = desk.press(escape)
   screen = desk.press(put_back)

@@ -1,10 +1,9 @@
 import system { FakeDisk }
 import ./desk { Desk }
 import ./keys { backspace, down, escape, quit, undo, write }
-import ./plan_file
 import ./room { Room }
 import ./sample {
-  example_room, example_text, hall_two, monday_as_other, plan_text, room_of, sample_room,
+  example_file, example_room, hall_two, monday_as_other, room_of, sample_file, sample_room,
 }
 import ./screen { Screen }
 
@@ -102,7 +101,7 @@ test "Enter on a lit port's whole label doesn't choose a similar port" {
 }
 
 test "a similar port can still be chosen with the arrows" {
-  var desk = Desk.new(plan_file.parse(plan_text.replace(`"P10"`, `"P10", "P11"`)))
+  var desk = Desk.new(sample_file().with_port("R1-PP1", "P11").room())
   expect desk.press("R1-PP1-P1{down}\r").contains("from R1-PP1-P11")
 }
 
@@ -162,14 +161,14 @@ test "a screen of any size can be drawn" (columns: u8, rows: u8) {
 
 test "a label that's wider than the list is shown whole, so that two ports never look alike" {
   panel = "BUILDING7-HALL2-ROW14-RACK12-PANEL03"
-  var desk = Desk.new(plan_file.parse(plan_text.replace("R1-PP1", panel)))
+  var desk = Desk.new(sample_file().with_panel_renamed("R1-PP1", panel).room())
   expect desk.press(down).selected().words().list().join("") == "{panel}-P3"
   expect desk.press("\r").contains("Second end")
     and desk.app.picker.first == desk.app.picker.plan.room.find("{panel}-P3")
 }
 
 test "with nothing in stock, a pair is refused and the screen says so" {
-  var desk = Desk.new(plan_file.parse(plan_text.replace("5000, 2000, 10000, 3000", "")))
+  var desk = Desk.new(sample_file().with_stock([]).room())
   expect desk.press(pair).contains("it needs 3,000 mm, and there are no stock lengths.")
 }
 
@@ -186,7 +185,8 @@ test "a work order that someone else has edited is left alone, and the screen sa
 
 test "Enter on a free port's whole label takes that port, and not a similar one" {
   (wanted, similar) = each(("R1 1", "R11"), ("SÜD", "SUD"))
-  room = plan_file.parse(plan_text.replace("R3-PP1", similar).replace("R4-PP1", wanted))
+  room =
+    sample_file().with_panel_renamed("R3-PP1", similar).with_panel_renamed("R4-PP1", wanted).room()
   var desk = Desk.new(room)
   expect desk.press("{wanted}-P1\r").contains("Second end, from {wanted}-P1")
 }
@@ -316,7 +316,7 @@ test "a port that another order has isn't offered, and the screen says which ord
 }
 
 test "a reserved port that's lit is called lit, and its jumper's other end is still reserved" {
-  room = plan_file.parse(example_text().replace(`["P1", "P7"]`, `["P1", "P7", "P17"]`))
+  room = example_file().with_lit("R12-PP3", "P17").room()
   var desk = Desk.new(room, [monday_as_other()])
   desk.expect_refused("r12 pp3 17", "R12-PP3-P17 is already lit.")
   _ = desk.press(escape)
