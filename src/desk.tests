@@ -4,7 +4,7 @@ import extra/term_ui as ui
 import ./app { App }
 import ./other_orders { OtherOrder }
 import ./room { Room }
-import ./sample { monday, monday_text }
+import ./sample { monday, monday_text, sample_room }
 import ./screen { Screen }
 import ./view
 import ./work_order { WorkOrder }
@@ -41,6 +41,12 @@ pub fn Desk.press(edit self, keys: Str) -> Screen {
 pub fn Desk.draw(edit self) -> Screen {
   frame = @session.render((edit provider) => with ui.View = edit provider { view.show(edit @app) })
   Screen { frame }
+}
+
+// Returns the screen after these keys, in a new session in the sample room.
+pub fn screen_after(keys: Str) -> Screen {
+  var desk = Desk.new(sample_room())
+  desk.press(keys)
 }
 
 pub fn Desk.is_searching(self) -> Bool { @session.focused_name() != "plan" }

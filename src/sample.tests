@@ -4,7 +4,7 @@ import ./jumper
 import ./order_reader
 import ./other_orders { OtherOrder }
 import ./plan { Plan }
-import ./room { PortId, Room }
+import ./room { Port, PortId, Room }
 import ./room_file { FilePanel, RoomFile }
 import ./work_order { Entry, WorkOrder }
 
@@ -81,6 +81,21 @@ pub fn room_of(panels: [(Str, Str, Str)]) -> Room {
 }
 
 fn names(words: Str) -> List<Text> { words.words().map(word => copy word) }
+
+// Returns a room with just these labels, none of them lit.
+pub fn room_with(labels: [Text]) -> Room {
+  var room = Room.new([], [], 0)
+  for label in labels {
+    room.add_port(Port { label, is_lit: false, tray_point: "A", drop_mm: 0 }) catch e {
+      panic("{e.label} is taken")
+    }
+  }
+
+  room
+}
+
+// One of these numbers often begins another, or is two others run together.
+pub const place_numbers: List<Int> = [1, 2, 10, 11, 12, 21, 112]
 
 // The hall's number, and another panel's, are the same as one rack's.
 pub fn hall_two() -> Room {

@@ -1,6 +1,6 @@
 // A slow, plain model of a session. It uses none of the program.
 import ./generated { ModelJumper, ModelRoom }
-import ./pointing { folded, model_pointed_at }
+import ./pointing_model { folded, model_pointed_at }
 
 pub type Step =
   | type_text(Text)

@@ -1,21 +1,12 @@
 import system { FakeDisk }
-import ./desk { Desk }
+import ./desk { Desk, screen_after }
 import ./keys { backspace, down, escape, quit, undo, write }
-import ./room { Room }
-import ./sample {
-  example_file, example_room, hall_two, monday_as_other, room_of, sample_file, sample_room,
-}
-import ./screen { Screen }
+import ./sample { example_file, example_room, monday_as_other, room_of, sample_file, sample_room }
 
 // Chooses R1-PP1-P2 and R2-PP1-P1.
 const pair = "r1 p2\rr2-\r"
 
 with Fs, Disk, FileInfo, FileControl = FakeDisk.new()
-
-fn screen_after(keys: Str) -> Screen {
-  var desk = Desk.new(sample_room())
-  desk.press(keys)
-}
 
 test "the list narrows with each key, and widens again at Backspace" {
   var desk = Desk.new(sample_room())
@@ -85,24 +76,6 @@ test "a refusal says why" {
     .contains("Refused R3-PP1-P1: it needs 10,001 mm, and the longest in stock is 10,000 mm.")
   expect screen_after("r1 p2\rr4-\r").contains("Refused R4-PP1-P1: no tray route")
   expect screen_after("nothing\r").contains("No free port matches.")
-}
-
-test "typing the whole label of a port that isn't offered says why" {
-  expect screen_after("r1-pp1-p1").contains("R1-PP1-P1 is already lit.")
-  expect screen_after("r1 p2\rR1-PP1-P2").contains("R1-PP1-P2 is the first end.")
-  expect screen_after("{pair}\rR2-PP1-P1").contains("R2-PP1-P1 is already in the plan.")
-  expect not screen_after("R2-PP1-P1").contains(" is ")
-}
-
-test "Enter on a lit port's whole label doesn't choose a similar port" {
-  screen = screen_after("R1-PP1-P1\r")
-  expect screen.contains("Refused: R1-PP1-P1 is already lit.") and screen.contains("First end")
-  expect screen_after("R1-PP1-P1\r0\r").contains("from R1-PP1-P10")
-}
-
-test "a similar port can still be chosen with the arrows" {
-  var desk = Desk.new(sample_file().with_port("R1-PP1", "P11").room())
-  expect desk.press("R1-PP1-P1{down}\r").contains("from R1-PP1-P11")
 }
 
 test "Ctrl-Z takes back the last jumper" {
@@ -181,123 +154,6 @@ test "a work order that someone else has edited is left alone, and the screen sa
   screen = desk.press(write)
   expect screen.contains("Not written: someone else") and screen.contains("1 jumper, not written")
   expect Fs.files["order.txt"] == "Ann's notes"
-}
-
-test "Enter on a free port's whole label takes that port, and not a similar one" {
-  (wanted, similar) = each(("R1 1", "R11"), ("SÜD", "SUD"))
-  room =
-    sample_file().with_panel_renamed("R3-PP1", similar).with_panel_renamed("R4-PP1", wanted).room()
-  var desk = Desk.new(room)
-  expect desk.press("{wanted}-P1\r").contains("Second end, from {wanted}-P1")
-}
-
-test "Enter on a lit port's fragments doesn't choose a similar port" {
-  var desk = Desk.new(example_room())
-  typed = each("r12 pp3 p7", "r12 pp3 7", "12 3 7", "r12pp3p7", "P7 r12 pp3")
-  desk.expect_refused(typed, "R12-PP3-P7 is already lit.")
-  expect desk.all_offered() == ["R12-PP3-P17"]
-}
-
-test "fragments can point at a lit port without naming its panel" {
-  var desk = Desk.new(example_room())
-  (typed, lit) = each(("r21 p5", "R21-PP2-P5"), ("r23 p11", "R23-PP1-P11"), ("mdf 3", "MDF-PP1-P3"))
-  desk.expect_refused(typed, "{lit} is already lit.")
-}
-
-test "fragments are refused while their port is the first end or in the plan" {
-  var desk = Desk.new(example_room())
-  desk.expect_chosen("r13 pp1 p2", "R13-PP1-P2")
-  desk.expect_refused("r13 pp1 p2", "R13-PP1-P2 is the first end.")
-  _ = desk.press(escape)
-  expect desk.press("r23 p5\r\r").contains("Added R13-PP1-P2 to R23-PP1-P5, 5,000 mm.")
-  desk.expect_refused("r13 pp1 p2", "R13-PP1-P2 is already in the plan.")
-  desk.expect_chosen(undo, "R13-PP1-P2")
-}
-
-test "a lower row can be chosen when fragments point at a lit port" {
-  var desk = Desk.new(example_room())
-  expect desk.press("r12 pp3 p1").contains("R12-PP3-P1 is already lit.")
-  expect desk.all_offered()[..2] == ["R12-PP3-P10", "R12-PP3-P11"]
-  expect desk.press("{down}\r").contains("from R12-PP3-P11")
-}
-
-test "text that points at a free port takes the top row, even if it points at lit ones too" {
-  var desk = Desk.new(example_room())
-  (typed, free) =
-    each(("r23 p5", "R23-PP1-P5"), ("r12 pp3", "R12-PP3-P2"), ("r12 p1", "R12-PP1-P5"))
-  desk.expect_chosen(typed, free)
-}
-
-fn odd_ports() -> Room { room_of([("R1-PP2", "P3 P3A P04 P40", "P3 P04")]) }
-
-test "a lit port isn't mistaken for one with a suffix, or missed for its leading zero" {
-  var desk = Desk.new(odd_ports())
-  (typed, lit) = each(("r1 pp2 p3", "R1-PP2-P3"), ("1 2 4", "R1-PP2-P04"))
-  desk.expect_refused(typed, "{lit} is already lit.")
-}
-
-test "a port with a suffix can be chosen beside a lit one without it" {
-  var desk = Desk.new(odd_ports())
-  desk.expect_chosen("r1 pp2 p3a", "R1-PP2-P3A")
-}
-
-test "text that points only at lit ports names the first of them" {
-  var desk = Desk.new(room_of([("R1-PP2", "P1 P2", "P1 P2"), ("R1-PP12", "P1", "")]))
-  desk.expect_refused("r1 pp2", "R1-PP2-P1 is already lit.")
-  expect desk.all_offered() == ["R1-PP12-P1"]
-}
-
-test "a lit port in rack 2 isn't mistaken for one in rack 12 of hall 2" {
-  var desk = Desk.new(hall_two())
-  desk.expect_refused(each("r2 pp3 p7", "r2 p7", "h2 r2 7"), "DC1-HALL2-R2-PP3-P7 is already lit.")
-}
-
-test "rack 1 is R01, and not R10" {
-  room = room_of([("DC1-HALL2-R01-PP3", "P7", ""), ("DC1-HALL2-R10-PP3", "P7", "")])
-  var desk = Desk.new(room, size: (120, 24))
-  desk.expect_chosen("r1 pp3 p7", "DC1-HALL2-R01-PP3-P7")
-}
-
-test "a panel's number isn't taken from a port's" {
-  room = room_of([("R1-PP2", "P1 P2", "P1 P2"), ("R1-PP1", "P2", ""), ("R10-PP1", "P2", "")])
-  var desk = Desk.new(room)
-  desk.expect_refused("r1 pp2", "R1-PP2-P1 is already lit.")
-}
-
-fn bare_numbers() -> Room {
-  room_of([("A-1", "2", "2"), ("A-2", "1", ""), ("Rack 12-PP3", "P7 P17", "P7")])
-}
-
-test "all of a lit port's parts in order aren't taken for the same parts in another order" {
-  var desk = Desk.new(bare_numbers())
-  desk.expect_refused("a 1 2", "A-1-2 is already lit.")
-}
-
-test "the free port with the same parts is chosen in its own order, or in one that no label has" {
-  var desk = Desk.new(bare_numbers())
-  desk.expect_chosen(each("a 2 1", "2 1 a"), "A-2-1")
-}
-
-test "a space separates a label's parts" {
-  var desk = Desk.new(bare_numbers())
-  desk.expect_refused("p7 rack 12 pp3", "Rack 12-PP3-P7 is already lit.")
-}
-
-test "a dash separates typed parts, so a rack isn't mistaken for one with a suffix" {
-  var desk = Desk.new(room_of([("R12-PP3", "P7", "P7"), ("R12A-PP3", "P7", "")]))
-  desk.expect_refused("r12-pp3 p7", "R12-PP3-P7 is already lit.")
-}
-
-test "parts that are typed with dashes may be in any order" {
-  var desk = Desk.new(example_room())
-  desk.expect_refused("p7 r12-pp3", "R12-PP3-P7 is already lit.")
-  _ = desk.press(escape)
-  desk.expect_chosen("p17-r12 pp3", "R12-PP3-P17")
-}
-
-test "text that points at no port takes the top row" {
-  var desk = Desk.new(example_room())
-  desk.expect_chosen("7 pp3 r12", "R12-PP3-P17")
 }
 
 test "a first end that's too long for the list's title can still be read" {
