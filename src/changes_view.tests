@@ -146,14 +146,6 @@ test "the list can be drawn on a screen of any size" (columns: u8, rows: u8) {
   expect desk.app.is_picking()
 }
 
-test "a reopened order that another program has added to is left alone, and the screen says so" {
-  run_as_written()
-  var desk = Desk.reopen(example_room())
-  Fs.files["order.txt"].extend("Done up to 2\n")
-  expect desk.press(write).contains("Not written: someone else")
-  expect Fs.files["order.txt"] == "{monday_text}Done up to 2\n"
-}
-
 test "a note at the end of a row can't be told from a route, so it's listed as the old route" {
   found = order_reader.parse(monday_text.replace("R11 > R12", "R11 > R12  done"))
   var desk = Desk.reopen(example_room(), found)

@@ -16,6 +16,12 @@ fn screen_after_choosing(panel: Str, size: (Int, Int)) -> List<Text> {
   desk.press("\r").lines()
 }
 
+test "a first end that's too long for the list's title can still be read" {
+  var desk = Desk.new(room_of([("DC1-HALL2-R12-PP3", "P1 P17 P18", "")]))
+  expect desk.press("p17\r").contains("Second end, from DC1-HALL2-R12-PP3-P17")
+  expect desk.press("p18").contains("Second end, from DC1-HALL2-R12-PP3-P17")
+}
+
 // There's a space, a letter that's two columns wide and one with a separate accent.
 const letters: List<Text> = ["A", "B", "1", "2", "-", "-", " x", "東", "E\u{301}"]
 

@@ -5,7 +5,7 @@ import system { FakeDisk, FakeEnv, FakeLog, FakeStdin, FakeStdout }
 import unix { FakeTerminal }
 import ./keys { escape, interrupt, quit, redraw, undo, write }
 import ./room_file { FilePanel, RoomFile }
-import ./sample { example_file, example_text, monday_text, plan_text, plan_with }
+import ./sample { example_file, example_text, monday_text, plan_text, plan_with, sample_file }
 
 const add_jumper = "r1 p2\rr2-\r\r"
 
@@ -22,6 +22,8 @@ with Env = FakeEnv { vars: Map(), arguments: ["room.json", "order.txt"] },
   Stdin = FakeStdin { input: [], stays_open: true },
   Stdout, Console = FakeStdout.new(),
   Terminal = FakeTerminal.new()
+
+fn put_file(name: Str, text: Str) { Fs.files[name] = copy text.bytes }
 
 fn has_logged(text: Str) -> Bool { Log.lines.any(line => line.contains(text)) }
 
@@ -66,6 +68,14 @@ test "it says what's wrong with the plan file" {
   run_as_written()
   Fs.files["room.json"] = copy plan_text.replace("1200", "1.2").bytes
   expect main() == 1 and has_logged(`isn't valid: "trays[0].length_mm": must be a whole number`)
+}
+
+test "names in what's wrong with the plan file keep their spelling" {
+  run_as_written()
+  (one, other) = each(("East", "east"), ("S\u{fc}d", "Su\u{308}d"))
+  file = sample_file().with_panel_at("R3-PP1", one).with_panel_at("R4-PP1", other)
+  put_file("room.json", file.text())
+  expect main() == 1 and has_logged("\"{one}\"") and has_logged("\"{other}\"")
 }
 
 test "the work order has the jumpers that were accepted, and not one undone or declined" {
@@ -139,41 +149,12 @@ test "README.md's example gives the jumper that it says" {
   expect Fs.files["order.txt"].contains("R12-PP3-P17  R23-PP1-P5  7,000 mm   5,250 mm")
 }
 
-fn put_file(name: Str, text: Str) { Fs.files[name] = copy text.bytes }
-
 // Sets up the room in examples/ and mon.txt, and gives this command line.
 fn start_with_monday(command_line: Str) {
   run_as_written()
   put_file("room.json", example_text())
   put_file("mon.txt", monday_text)
   Env.arguments = command_line.words().map(word => copy word)
-}
-
-// The example room, with one name for East on two of its trays and another on the tray to R23.
-fn with_east_as(usual: Str, other: Str) -> Text {
-  example_file().with_tray_start("East", "R23", other).with_point_renamed("East", usual).text()
-}
-
-test "it won't start if a tray point is spelled in two ways, and names both" {
-  start_with_monday("room.json tue.txt")
-  (usual, other) = each(("East", "east"), ("S\u{fc}d", "Su\u{308}d"))
-  put_file("room.json", with_east_as(usual, other))
-  Stdin.after(1s, quit)
-  expect main() == 1 and has_logged("\"{usual}\"") and has_logged("\"{other}\"")
-}
-
-test "it won't start if a panel spells its tray point differently from the trays" {
-  start_with_monday("room.json tue.txt")
-  put_file("room.json", example_file().with_panel_at("R23-PP1", "r23").text())
-  Stdin.after(1s, quit)
-  expect main() == 1 and has_logged(`"R23"`) and has_logged(`"r23"`)
-}
-
-test "tray points that differ by an accent are different points" {
-  start_with_monday("room.json tue.txt")
-  put_file("room.json", with_east_as("Süd", "Sud"))
-  Stdin.after(1s, quit)
-  expect main() == 0
 }
 
 // Only the cells that change are sent, so without a `redraw` a text may come in pieces.

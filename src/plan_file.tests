@@ -1,5 +1,5 @@
 import ./room_file { FilePanel, FileTray, RoomFile }
-import ./sample { plan_text, port_id, sample_file, sample_room }
+import ./sample { example_file, plan_text, port_id, sample_file, sample_room }
 
 // Returns why a plan file is refused, or "" if it's accepted.
 fn refusal_of(text: Str) -> Text {
@@ -131,6 +131,26 @@ test "a file is refused just when labels clash or a lit port is missing, and els
   } else {
     expect parse(file.text()) fails Invalid { .. }
   }
+}
+
+// The example room, with one name for East on two of its trays and another on the tray to R23.
+fn with_east_as(usual: Str, other: Str) -> RoomFile {
+  example_file().with_tray_start("East", "R23", other).with_point_renamed("East", usual)
+}
+
+test "a file is refused if a tray point is spelled in two ways, and both are named" {
+  (usual, other) = each(("East", "east"), ("S\u{fc}d", "Su\u{308}d"))
+  reason = refusal(with_east_as(usual, other))
+  expect reason.contains("\"{usual}\"") and reason.contains("\"{other}\"")
+}
+
+test "a file is refused if a panel spells its tray point differently from the trays" {
+  reason = refusal(example_file().with_panel_at("R23-PP1", "r23"))
+  expect reason.contains(`"R23"`) and reason.contains(`"r23"`)
+}
+
+test "tray points that differ by an accent are different points" {
+  expect parse(with_east_as("Süd", "Sud").text()) succeeds
 }
 
 table PointName | text: Str    | key: Str {

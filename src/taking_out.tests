@@ -224,12 +224,3 @@ test "a jumper that reopening dropped can't be put back" {
   screen = desk.press(put_back)
   expect screen.says("There's no jumper to put back.") and screen.plan() == [one, three]
 }
-
-test "the help for all the keys fits at 80 by 24" {
-  var desk = reopen_monday()
-  screen = desk.draw()
-  expect screen.lines().last_items(2) == [
-    "escape back  ctrl+z undo  ctrl+x take out  ctrl+r put back  ctrl+s write order",
-    "ctrl+q quit",
-  ]
-}

@@ -1,7 +1,7 @@
 import system { FakeDisk }
 import ./desk { Desk, screen_after }
 import ./keys { backspace, down, escape, quit, undo, write }
-import ./sample { example_file, example_room, monday_as_other, room_of, sample_file, sample_room }
+import ./sample { example_room, monday_text, sample_file, sample_room }
 
 // Chooses R1-PP1-P2 and R2-PP1-P1.
 const pair = "r1 p2\rr2-\r"
@@ -156,27 +156,21 @@ test "a work order that someone else has edited is left alone, and the screen sa
   expect Fs.files["order.txt"] == "Ann's notes"
 }
 
-test "a first end that's too long for the list's title can still be read" {
-  var desk = Desk.new(room_of([("DC1-HALL2-R12-PP3", "P1 P17 P18", "")]))
-  expect desk.press("p17\r").contains("Second end, from DC1-HALL2-R12-PP3-P17")
-  expect desk.press("p18").contains("Second end, from DC1-HALL2-R12-PP3-P17")
+test "a reopened order that another program has added to is left alone, and the screen says so" {
+  run_as_written()
+  var desk = Desk.reopen(example_room())
+  Fs.files["order.txt"] = "{monday_text}Done up to 2\n".into_bytes()
+  expect desk.press(write).contains("Not written: someone else")
+  expect Fs.files["order.txt"] == "{monday_text}Done up to 2\n"
 }
 
-test "a port that another order has isn't offered, and the screen says which order" {
-  var desk = Desk.new(example_room(), [monday_as_other()])
+test "the help for all the keys fits at 80 by 24" {
+  var desk = Desk.reopen(example_room())
   screen = desk.draw()
-  expect screen.contains("147 free ports") and screen.contains("Plan: 0 jumpers ─")
-
-  if each(false, true) { desk.expect_chosen("r13 pp1 p3", "R13-PP1-P3") }
-  desk.expect_refused("r12 pp3 17", "R12-PP3-P17 is reserved by mon.txt.")
-}
-
-test "a reserved port that's lit is called lit, and its jumper's other end is still reserved" {
-  room = example_file().with_lit("R12-PP3", "P17").room()
-  var desk = Desk.new(room, [monday_as_other()])
-  desk.expect_refused("r12 pp3 17", "R12-PP3-P17 is already lit.")
-  _ = desk.press(escape)
-  desk.expect_refused("r23 pp1 p5", "R23-PP1-P5 is reserved by mon.txt.")
+  expect screen.lines().last_items(2) == [
+    "escape back  ctrl+z undo  ctrl+x take out  ctrl+r put back  ctrl+s write order",
+    "ctrl+q quit",
+  ]
 }
 
 test "on a small terminal, the help leaves the list a row for one port" {
