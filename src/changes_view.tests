@@ -38,6 +38,20 @@ test "a new tray path and a new route are listed" {
   ]
 }
 
+test "a jumper's length, tray path and route are listed in that order" {
+  var desk = Desk.reopen(example_file().without_tray("East", "R23").room())
+  screen = desk.draw()
+  expect screen.contains("was written: 2 jumpers")
+    and screen.changes()[..6] == [
+      "1. R12-PP3-P17 to R23-PP1-P5",
+      "Jumper: was 7,000 mm, now 10,000 mm",
+      "Tray path: was 5,250 mm, now 7,650 mm",
+      "Old route: R12 > R13 > East > R23",
+      "New route: R12 > R11 > West > R21 > R23",
+      "2. R13-PP1-P2 to R23-PP1-P6",
+    ]
+}
+
 test "jumpers that are too short or lit are listed as dropped, and their free ends are offered" {
   var desk =
     Desk.reopen(example_file().with_stock([2000, 3000, 5000]).with_lit("R23-PP1", "P6").room())
@@ -64,6 +78,17 @@ test "jumpers that are cut off, reserved or gone are listed as dropped" {
     "Dropped: R13-PP1-P2 is reserved by wed.txt.",
     "3. R11-PP1-P3 to R12-PP1-P5",
     "Dropped: R11-PP1-P3 is no longer in the room.",
+  ]
+}
+
+test "a dropped jumper has one reason, which is about its From if both ends have one" {
+  file = example_file().with_lit("R12-PP3", "P17").with_panel_renamed("R23-PP1", "R23-PP2")
+  var desk = Desk.reopen(file.room())
+  expect desk.draw().changes() == [
+    "1. R12-PP3-P17 to R23-PP1-P5",
+    "Dropped: R12-PP3-P17 is lit.",
+    "2. R13-PP1-P2 to R23-PP1-P6",
+    "Dropped: R23-PP1-P6 is no longer in the room.",
   ]
 }
 

@@ -224,6 +224,19 @@ test "it won't start if a reopened order can't be used, and says which" {
   expect_refused_at_start(name)
 }
 
+test "of several mistakes, it names the plan file's first, then ORDER's and then an OTHER's" {
+  stray_lit = example_file().with_lit("R11-PP1", "P99")
+  (file, option, message) = each(
+    (stray_lit.with_tray_start("East", "R23", "east"), "", `"east" and "East"`),
+    (stray_lit, "", "lists P99 as lit"),
+    (example_file(), "", "the work order's file already exists"),
+    (example_file(), "--reopen", `can't read a work order: "gone.txt"`),
+  )
+  start_with_monday("room.json mon.txt gone.txt {option}")
+  put_file("room.json", file.text())
+  expect main() == 1 and Log.lines.size == 1 and has_logged(message)
+}
+
 test "it won't reopen an order that it couldn't write" {
   start_with_monday("room.json old/mon.txt --reopen")
   put_file("old/mon.txt", monday_text)

@@ -3,7 +3,7 @@ import random
 import system { FakeDisk }
 import unicode
 import ./desk { Desk, screen_after }
-import ./keys { down, escape, undo }
+import ./keys { clear, down, escape, undo }
 import ./pointing_model { model_pointed_at }
 import ./room { Port, Room }
 import ./sample { example_room, hall_two, place_numbers, room_of, room_with, sample_file }
@@ -241,6 +241,18 @@ test "a lit port isn't mistaken for one with a suffix, or missed for its leading
   var desk = Desk.new(odd_ports())
   (typed, lit) = each(("r1 pp2 p3", "R1-PP2-P3"), ("1 2 4", "R1-PP2-P04"))
   desk.expect_refused(typed, "{lit} is already lit.")
+}
+
+test "with a typed leading zero, text doesn't point at a lit port that has none" {
+  var desk = Desk.new(room_of([("R1-PP1", "P7 P17 P70 P107", "P7"), ("R1-PP10", "P7", "")]))
+  expect desk.press("r1 pp1 p7").says("R1-PP1-P7 is already lit.")
+
+  var screen = desk.press("{clear}r1 pp1 p07")
+  expect not screen.contains(" is ") and screen.offered() == ["R1-PP1-P107", "R1-PP10-P7"]
+
+  // The ranking does count 07 as the number 7.
+  screen = desk.press("{clear}r1 p07")
+  expect not screen.contains(" is ") and screen.offered() == ["R1-PP10-P7", "R1-PP1-P107"]
 }
 
 test "a port with a suffix can be chosen beside a lit one without it" {

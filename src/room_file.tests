@@ -60,6 +60,12 @@ pub fn RoomFile.with_tray_length(self, from: Str, to: Str, length_mm: Int) -> Ro
   file
 }
 
+pub fn RoomFile.without_tray(self, from: Str, to: Str) -> RoomFile {
+  var file = copy self
+  _ = file.trays.remove(@tray_position(from, to))
+  file
+}
+
 // Has the tray start at another point.
 pub fn RoomFile.with_tray_start(self, from: Str, to: Str, start: Str) -> RoomFile {
   var file = copy self

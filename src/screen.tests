@@ -1,6 +1,6 @@
 // Reads a screen as the technician does.
 import extra/term_ui as ui
-import extra/tui { Frame }
+import extra/tui { Frame, Run }
 import ./generated { cells }
 
 pub data Screen { frame: Frame }
@@ -19,8 +19,14 @@ pub fn Screen.selected(self) -> Text { ui.highlighted_text(@frame).trim() }
 
 // Returns each run of highlighted letters.
 pub fn Screen.highlighted(self) -> List<Text> {
-  runs = @frame.runs().flat_map(row => row.filter(run => run.style.color == :yellow))
-  runs.map(run => copy run.text)
+  @frame.runs().flat_map(line => highlighted_in(line))
+}
+
+// The border, the text and the count are above the top row.
+pub fn Screen.highlighted_in_top_row(self) -> List<Text> { highlighted_in(@frame.runs()[3]) }
+
+fn highlighted_in(line: [Run]) -> List<Text> {
+  line.filter(run => run.style.color == :yellow).map(run => copy run.text)
 }
 
 // The list of ports has the text, the count and then the ports, one to a row.

@@ -42,6 +42,14 @@ test "Ctrl-X takes out the jumper that the text points at, and the later ones mo
     """
 }
 
+test "a port that's found only by its parts is taken out, and is then the only one listed" {
+  var desk = reopen_monday()
+  var screen = desk.press("p17-r12 pp3")
+  expect screen.count() == "0 free ports" and screen.says("R12-PP3-P17 is already in the plan.")
+  screen = desk.press(take_out)
+  expect screen.says("Took out {one}.") and screen.offered() == ["R12-PP3-P17"]
+}
+
 test "Ctrl-X goes by the text, wherever the selection and the focus are" {
   var desk = reopen_monday()
   screen = desk.press("r23-pp1-p6{each("", down, tab)}{take_out}")
@@ -131,6 +139,32 @@ test "both keys leave the text and the first end alone" {
   expect screen.contains("Second end, from R13-PP1-P3") and screen.typed() == "r13 pp1 p2"
   screen = desk.press("\r")
   expect screen.says("Refused: R13-PP1-P2 is already in the plan.")
+}
+
+test "Ctrl-Z leaves the text and the first end alone, and a port that it frees can be chosen" {
+  var desk = reopen_monday()
+  expect desk.press("r13 pp1 p3\rr12 pp1 p5").says("R12-PP1-P5 is already in the plan.")
+
+  var screen = desk.press(undo)
+  expect screen.contains("Second end, from R13-PP1-P3") and screen.typed() == "r12 pp1 p5"
+  screen = desk.press("\r")
+  expect screen.proposes("From", "R13-PP1-P3") and screen.proposes("To", "R12-PP1-P5")
+  expect screen.proposes("Tray path", "1,400 mm") and screen.proposes("Jumper", "2,000 mm")
+}
+
+test "a refused key leaves the selection, and one that changes the plan returns it to the top" {
+  var desk = reopen_monday()
+  expect desk.press("mdf{down}{down}").selected() == "MDF-PP1-P6"
+
+  var screen = desk.press(put_back)
+  expect screen.says("There's no jumper to put back.") and screen.selected() == "MDF-PP1-P6"
+  screen = desk.press(take_out)
+  expect screen.says("Type one end of a jumper in the plan.") and screen.selected() == "MDF-PP1-P6"
+
+  expect desk.press(undo).selected() == "MDF-PP1-P4"
+  expect desk.press(down + down).selected() == "MDF-PP1-P6"
+  screen = desk.press(put_back)
+  expect screen.says("Put back {three}.") and screen.selected() == "MDF-PP1-P4"
 }
 
 test "neither key works while a proposal is open" {

@@ -25,6 +25,16 @@ test "the matching letters are highlighted" {
   expect screen_after("r1 10").highlighted() == ["R1", "10"]
 }
 
+test "the port that's pointed at is listed first, and then those with the fragments in order" {
+  var desk = Desk.new(example_room())
+  screen = desk.press("r13 2")
+  expect screen.count() == "38 free ports" and screen.highlighted_in_top_row() == ["R13", "2"]
+  expect screen.offered()[..7] == [
+    "R13-PP1-P2", "R13-PP1-P20", "R13-PP1-P21", "R13-PP1-P22", "R13-PP1-P23", "R13-PP1-P24",
+    "R12-PP3-P2",
+  ]
+}
+
 test "the arrows move the selection, and typing puts it back on the best match" {
   expect screen_after(down).selected() == "R1-PP1-P3"
   expect screen_after("{down}r2-").selected() == "R2-PP1-P1"
