@@ -2,6 +2,7 @@
 // fragments in order, with each typed number whole at the place where it matches.
 import unicode
 import extra/fuzzy { Query }
+import ./matching { cut_at_number, has_number, has_typed_digits, query }
 
 // Letters with no number may be spread over a label. Those that were typed together with a number
 // have to be beside it, with no other number in between.
@@ -14,14 +15,14 @@ pub fn Fragments.new(typed: Str) -> Fragments {
 
   // A dash has to match like any letter, but what's on each side of it wasn't typed together.
   for word in typed.replace("-", " - ").words() {
-    if not has_digit(word) { pieces.push(:letters(query(word))) }
+    if not has_number(word) { pieces.push(:letters(query(word))) }
 
     var rest = word
-    while has_digit(rest) {
+    while has_number(rest) {
       (before, digits, later) = cut_at_number(rest)
 
       // Letters between two numbers go with the second, so "r21p5" is read as "r21 p5".
-      after = if has_digit(later) { "" } else { later }
+      after = if has_number(later) { "" } else { later }
       pieces.push(:number(query(before), digits, query(after)))
       rest = later
     }
@@ -59,7 +60,7 @@ fn end_of_number(text: Str, before: Query, digits: Str, after: Query) -> Size? {
   var rest = text
   while not rest.is_empty() {
     (letters, number, later) = cut_at_number(rest)
-    if is_number(number, digits)
+    if has_typed_digits(number, digits)
         and has_letters(letters, before)
         and end_of_letters(cut_at_number(later).0, after) is some(end) {
       return text.size - later.size + end
@@ -73,20 +74,3 @@ fn end_of_number(text: Str, before: Query, digits: Str, after: Query) -> Size? {
 
 // Letters are compared as the list compares them, in any case and whatever their accents.
 fn has_letters(text: Str, letters: Query) -> Bool { letters.score(text) is not none }
-
-// A label's leading zeros needn't be typed, so 02 is the number 2, but 12 isn't.
-fn is_number(number: Str, typed_digits: Str) -> Bool {
-  number.strip_suffix(typed_digits) is some(padding) and padding.bytes.all(digit => digit == '0')
-}
-
-fn has_digit(text: Str) -> Bool { text.bytes.any(byte => byte.is_digit()) }
-
-// Returns what comes before the first run of digits, that run, and what comes after it.
-fn cut_at_number(text: Str) -> (Str, Str, Str) {
-  (before, rest) = unicode.split_prefix_where(text, char => not char.is_digit())
-  (digits, after) = unicode.split_prefix_where(rest, char => char.is_digit())
-  (before, digits, after)
-}
-
-// With a capital in it, a query would match by case, and "R12 pp3" would find nothing.
-pub fn query(typed: Str) -> Query { fuzzy.query(unicode.lower_simple(typed)) }

@@ -2,7 +2,8 @@
 import idmap { Id, NamedIdMap }
 import unicode
 import extra/fuzzy
-import ./fragments { Fragments, query }
+import ./fragments { Fragments }
+import ./matching { has_same_value, numbers_in, query }
 import ./stock { Length, Millimetres }
 import ./trays { Tray, Trays }
 
@@ -145,18 +146,10 @@ fn Room.best_matches(self, wanted: fuzzy.Query) -> List<PortId> {
 fn has_numbers(label: Str, numbers: [Str]) -> Bool {
   var matched = 0
   for number in numbers_in(label) {
-    if numbers.get(matched) == number { matched += 1 }
+    if numbers.get(matched) is some(typed) and has_same_value(number, typed) { matched += 1 }
   }
 
   matched == numbers.size
-}
-
-// Returns each run of digits, less its leading zeros.
-fn numbers_in(text: Str) -> List<Str> {
-  unicode
-    .split_where(text, char => not char.is_digit())
-    .filter(digits => not digits.is_empty())
-    .map(digits => digits[digits.bytes.skip(0, "0")..])
 }
 
 // Returns the byte offset of each character in `label` that matches what's typed.
