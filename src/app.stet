@@ -8,6 +8,7 @@ import ./picker { Picker }
 import ./plan { Plan }
 import ./reopening { Change, carry_over, is_carried_over }
 import ./room { PortId, Room }
+import ./search
 import ./wording { mm, shortfall }
 import ./work_order { WorkOrder }
 
@@ -86,7 +87,7 @@ pub fn App.search(edit self, typed: Str) {
 
 // If what's typed points only at ports that aren't offered, says why the first of them isn't.
 pub fn App.why_withheld(self) -> Text? {
-  spec pointed_at = @picker.plan.room.search(@picker.typed).pointed_at
+  spec pointed_at = search.matches(@picker.plan.room, @picker.typed).pointed_at
   claim (result is not none)
     == (not pointed_at.is_empty()
       and every port in pointed_at { port == @picker.first or not @picker.plan.is_free(port) })

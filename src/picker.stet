@@ -3,6 +3,7 @@
 import ./jumper { Jumper }
 import ./plan { Plan }
 import ./room { PortId }
+import ./search
 
 // Why no jumper can be put back. `port` is an end of `jumper` that's in use.
 pub type CannotPutBack = none_removed | in_use(jumper: Jumper, port: PortId)
@@ -43,13 +44,13 @@ pub type Picker {
   }
 
 spec fn tops_list(plan: Plan, first: PortId?, typed: Str, offered: [PortId]) -> Bool {
-  pointed_at = plan.room.search(typed).pointed_at
+  pointed_at = search.matches(plan.room, typed).pointed_at
   (every port in pointed_at { not plan.is_free(port) or port == first })
     or (offered.first() is some(top) and pointed_at.has(top))
 }
 
 spec fn names_withheld(plan: Plan, first: PortId?, typed: Str, withheld: PortId?) -> Bool {
-  pointed_at = plan.room.search(typed).pointed_at
+  pointed_at = search.matches(plan.room, typed).pointed_at
   match withheld {
     none => pointed_at.is_empty() or any port in pointed_at { plan.is_free(port) and port != first }
     some(named) => pointed_at.has(named) and every port in pointed_at {
@@ -64,7 +65,7 @@ fn offers(plan: Plan, first: PortId?, typed: Str) -> (List<PortId>, PortId?) {
   claim every port in result.0 { plan.is_free(port) and port != first }
 
   // Nothing else that the search finds is held back.
-  spec found = plan.room.search(typed)
+  spec found = search.matches(plan.room, typed)
   claim every port in found.pointed_at + found.similar {
     result.0.has(port) or not plan.is_free(port) or port == first
   }
@@ -75,7 +76,7 @@ fn offers(plan: Plan, first: PortId?, typed: Str) -> (List<PortId>, PortId?) {
 
   claim tops_list(plan, first, typed, result.0) and names_withheld(plan, first, typed, result.1)
 
-  matches = plan.room.search(typed)
+  matches = search.matches(plan.room, typed)
   meant = available(plan, first, matches.pointed_at)
   withheld = if meant.is_empty() {
     matches.pointed_at.min_by(port => plan.room.position(port))
@@ -182,7 +183,7 @@ pub fn Picker.take_out(edit self) -> Jumper? {
     if (old self).names(planned) { result == planned and @plan.is_without(old @plan, at) }
   }
 
-  [port] = @plan.room.search(@typed).pointed_at else return none
+  [port] = search.matches(@plan.room, @typed).pointed_at else return none
   jumper = @plan.take_out(try @plan.find(port))
   (@offered, @withheld) = offers(@plan, @first, @typed)
   jumper
@@ -190,7 +191,7 @@ pub fn Picker.take_out(edit self) -> Jumper? {
 
 // Whether the typed text points at exactly one port, and that's an end of this jumper.
 pub spec fn Picker.names(self, planned: Jumper) -> Bool {
-  pointed_at = @plan.room.search(@typed).pointed_at
+  pointed_at = search.matches(@plan.room, @typed).pointed_at
   pointed_at.size == 1 and planned.has_end(pointed_at[0])
 }
 

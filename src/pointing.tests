@@ -1,17 +1,17 @@
 // Which ports a text points at, and then what the screen and Enter make of that.
 import random
 import system { FakeDisk }
-import unicode
 import ./desk { Desk, screen_after }
 import ./keys { clear, down, escape, undo }
 import ./pointing_model { model_pointed_at }
-import ./room { Port, Room }
+import ./room { Port }
 import ./sample { example_room, hall_two, place_numbers, room_of, room_with, sample_file }
+import ./search
 
 with Fs, Disk, FileInfo, FileControl = FakeDisk.new()
 
 fn pointed_at(room: Room, typed: Str) -> List<Text> {
-  room.search(typed).pointed_at.map(port => copy room.label(port))
+  search.matches(room, typed).pointed_at.map(port => copy room.label(port))
 }
 
 test "fragments point at the labels with just those parts, in the typed order if any has it" {

@@ -5,7 +5,7 @@ import extra/tui { Run, Style }
 import ./app { App }
 import ./changes_view
 import ./jumper { Jumper }
-import ./room { matched_offsets }
+import ./search { matched_offsets }
 import ./wording { along, mm }
 
 // The underline shows on a terminal with no colors.

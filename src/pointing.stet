@@ -1,16 +1,64 @@
-// The third of README.md's tests for which ports a text points at: whether a label has the typed
-// fragments in order, with each typed number whole at the place where it matches.
+// Which ports a text points at, by README.md's three tests. search.stet puts them in order.
 import unicode
 import extra/fuzzy { Query }
 import ./matching { cut_at_number, has_number, has_typed_digits, query }
+import ./room { PortId, Room }
+
+// The first test that any port passes decides. The third is too slow to try on a whole room, so
+// it's tried on `candidates`, which has to have every port that could pass it.
+pub fn ports_pointed_at(room: Room, typed: Str, candidates: [PortId]) -> List<PortId> {
+  // The first test: the text is the port's whole label.
+  if room.find(typed) is some(named) { return [named] }
+
+  same_parts = with_parts(room, typed)
+  if not same_parts.is_empty() { return same_parts }
+
+  with_fragments(room, typed, candidates)
+}
+
+// The second test: the label has exactly the typed parts, in any case. If some labels have them in
+// the typed order, only those pass.
+fn with_parts(room: Room, typed: Str) -> List<PortId> {
+  key = unicode.name_key(typed)
+  wanted = parts(key)
+  if wanted.is_empty() { return [] }
+
+  sorted = wanted.sorted()
+  least_size = wanted.join("-").size
+  in_any_order = room.ports.by_id.ids().filter(port => {
+    label = room.ports.name_of(port)
+
+    // The first two conditions are for speed: they rule out most labels without making a list.
+    label.size >= least_size
+      and label.split('-').all(piece => piece.words().all(part => wanted.has(part)))
+      and parts(label).sorted() == sorted
+  })
+
+  in_order = in_any_order.filter(port => parts(room.ports.name_of(port)) == wanted)
+  if in_order.is_empty() { in_any_order } else { in_order }
+}
+
+// Dashes and spaces both separate parts.
+fn parts(text: Str) -> List<Str> {
+  text.split('-').list().flat_map(piece => piece.words().list())
+}
+
+// The third test: the text has a number, and the label has its fragments in order, with each typed
+// number whole at the place where it matches.
+fn with_fragments(room: Room, typed: Str, candidates: [PortId]) -> List<PortId> {
+  if not has_number(typed) { return [] }
+
+  wanted = Fragments.new(typed)
+  candidates.filter(port => wanted.are_in(room.label(port)))
+}
 
 // Letters with no number may be spread over a label. Those that were typed together with a number
 // have to be beside it, with no other number in between.
 type Piece = letters(Query) | number(before: Query, digits: Text, after: Query)
 
-pub type Fragments { pieces: List<Piece> }
+type Fragments { pieces: List<Piece> }
 
-pub fn Fragments.new(typed: Str) -> Fragments {
+fn Fragments.new(typed: Str) -> Fragments {
   var pieces = List<Piece>()
 
   // A dash has to match like any letter, but what's on each side of it wasn't typed together.
@@ -32,7 +80,7 @@ pub fn Fragments.new(typed: Str) -> Fragments {
 }
 
 // Each piece takes the earliest place that it can, which leaves the most room for the others.
-pub fn Fragments.are_in(self, label: Str) -> Bool {
+fn Fragments.are_in(self, label: Str) -> Bool {
   var rest = label
   for piece in @pieces {
     end = match piece {

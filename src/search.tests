@@ -3,13 +3,13 @@ import ./pointing_model { model_pointed_at }
 import ./sample { place_numbers, room_with, sample_room }
 
 fn found(room: Room, typed: Str) -> List<Text> {
-  matches = room.search(typed)
-  (matches.pointed_at + matches.similar).map(port => copy room.label(port))
+  both = matches(room, typed)
+  (both.pointed_at + both.similar).map(port => copy room.label(port))
 }
 
 test "with nothing typed, every port is found in the plan file's order" {
   room = sample_room()
-  expect room.search("") == Matches { pointed_at: [], similar: room.ports.by_id.ids() }
+  expect matches(room, "") == Matches { pointed_at: [], similar: room.ports.by_id.ids() }
 }
 
 test "fragments match in any case and any order" {
