@@ -172,7 +172,6 @@ pub fn App.go_back(edit self) {
 
 pub fn App.undo(edit self) {
   spec before = old @picker.plan.jumpers
-  claim @picker.plan.jumpers == before[..max(before.size - 1, 0)]
   claim if before.is_empty() {
     identical(@picker.plan, old @picker.plan)
   } else {

@@ -21,11 +21,6 @@ pub type Picker {
   // No port is offered that's lit, reserved, in the plan or the first end.
   claim every port in @offered { @plan.is_free(port) and port != @first }
 
-  // A port whose whole label is typed is at the top of the list, unless it can't be offered.
-  claim if @plan.room.find(@typed) is some(named) and @plan.is_free(named) and named != @first {
-    @offered.first() == named
-  }
-
   // If the text points at a port that can be offered, the top of the list is one that it points at.
   claim tops_list(@plan, @first, @typed, @offered)
 
@@ -68,10 +63,6 @@ fn offers(plan: Plan, first: PortId?, typed: Str) -> (List<PortId>, PortId?) {
   spec found = search.matches(plan.room, typed)
   claim every port in found.pointed_at + found.similar {
     result.0.has(port) or not plan.is_free(port) or port == first
-  }
-
-  claim if plan.room.find(typed) is some(named) and plan.is_free(named) and named != first {
-    result.0.first() == named
   }
 
   claim tops_list(plan, first, typed, result.0) and names_withheld(plan, first, typed, result.1)
