@@ -4,7 +4,7 @@ import ./jumper { Jumper, Refusal, can_join }
 import ./order_file { NotOurs, OrderFile }
 import ./order_reader { has_no_port_twice }
 import ./other_orders { OtherOrder, reservations }
-import ./picker { Picker }
+import ./picker { Picker, is_offerable }
 import ./plan { Plan }
 import ./reopening { Change, carry_over, is_carried_over }
 import ./room { PortId, Room }
@@ -90,7 +90,7 @@ pub fn App.why_withheld(self) -> Text? {
   spec pointed_at = search.matches(@picker.plan.room, @picker.typed).pointed_at
   claim (result is not none)
     == (not pointed_at.is_empty()
-      and every port in pointed_at { port == @picker.first or not @picker.plan.is_free(port) })
+      and every port in pointed_at { not is_offerable(@picker.plan, @picker.first, port) })
 
   @why_taken(try @picker.withheld)
 }

@@ -19,7 +19,7 @@ pub type Picker {
   pub readonly withheld: PortId? = none,
 }
   // No port is offered that's lit, reserved, in the plan or the first end.
-  claim every port in @offered { @plan.is_free(port) and port != @first }
+  claim every port in @offered { is_offerable(@plan, @first, port) }
 
   // If the text points at a port that can be offered, the top of the list is one that it points at.
   claim tops_list(@plan, @first, @typed, @offered)
@@ -38,51 +38,62 @@ pub type Picker {
     identical(@plan.room, old @plan.room) and identical(@plan.reserved, old @plan.reserved)
   }
 
+// Whether the port can be offered: it isn't lit, reserved, in the plan or the first end. Claims use
+// this, and the code uses `can_offer`, so that one slip can't change both.
+pub spec fn is_offerable(plan: Plan, first: PortId?, port: PortId) -> Bool {
+  plan.is_free(port) and port != first
+}
+
 spec fn tops_list(plan: Plan, first: PortId?, typed: Str, offered: [PortId]) -> Bool {
   pointed_at = search.matches(plan.room, typed).pointed_at
-  (every port in pointed_at { not plan.is_free(port) or port == first })
+  (every port in pointed_at { not is_offerable(plan, first, port) })
     or (offered.first() is some(top) and pointed_at.has(top))
 }
 
 spec fn names_withheld(plan: Plan, first: PortId?, typed: Str, withheld: PortId?) -> Bool {
   pointed_at = search.matches(plan.room, typed).pointed_at
   match withheld {
-    none => pointed_at.is_empty() or any port in pointed_at { plan.is_free(port) and port != first }
+    none => pointed_at.is_empty() or any port in pointed_at { is_offerable(plan, first, port) }
     some(named) => pointed_at.has(named) and every port in pointed_at {
-      (not plan.is_free(port) or port == first)
-        and plan.room.position(named) <= plan.room.position(port)
+      not is_offerable(plan, first, port) and plan.room.position(named) <= plan.room.position(port)
     }
   }
 }
 
 // Returns what a Picker keeps as `offered` and `withheld`.
 fn offers(plan: Plan, first: PortId?, typed: Str) -> (List<PortId>, PortId?) {
-  claim every port in result.0 { plan.is_free(port) and port != first }
+  claim every port in result.0 { is_offerable(plan, first, port) }
 
   // Nothing else that the search finds is held back.
   spec found = search.matches(plan.room, typed)
   claim every port in found.pointed_at + found.similar {
-    result.0.has(port) or not plan.is_free(port) or port == first
+    result.0.has(port) or not is_offerable(plan, first, port)
   }
 
   claim tops_list(plan, first, typed, result.0) and names_withheld(plan, first, typed, result.1)
 
   matches = search.matches(plan.room, typed)
-  meant = available(plan, first, matches.pointed_at)
+  meant = offerable_among(plan, first, matches.pointed_at)
   withheld = if meant.is_empty() {
     matches.pointed_at.min_by(port => plan.room.position(port))
   } else {
     none
   }
 
-  (meant + available(plan, first, matches.similar), withheld)
+  (meant + offerable_among(plan, first, matches.similar), withheld)
 }
 
-fn available(plan: Plan, first: PortId?, ports: [PortId]) -> List<PortId> {
-  claim every port in result { ports.has(port) and plan.is_free(port) and port != first }
-  claim every port in ports { result.has(port) or not plan.is_free(port) or port == first }
+fn can_offer(plan: Plan, first: PortId?, port: PortId) -> Bool {
+  claim result == is_offerable(plan, first, port)
 
-  ports.filter(port => plan.is_free(port) and port != first)
+  port != first and plan.is_free(port)
+}
+
+fn offerable_among(plan: Plan, first: PortId?, ports: [PortId]) -> List<PortId> {
+  claim every port in result { ports.has(port) and is_offerable(plan, first, port) }
+  claim every port in ports { result.has(port) or not is_offerable(plan, first, port) }
+
+  ports.filter(port => can_offer(plan, first, port))
 }
 
 pub fn Picker.new(take plan: Plan) -> Picker {
@@ -207,7 +218,7 @@ pub fn Picker.put_back(edit self) -> Jumper {
   at = @plan.next_to_put_back() else (@plan.removed.size - 1)
   next = @plan.removed[at].jumper
   for port in [next.first, next.second] {
-    if not @plan.is_free(port) or port == @first { fail CannotPutBack.in_use(next, port) }
+    if not can_offer(@plan, @first, port) { fail CannotPutBack.in_use(next, port) }
   }
 
   jumper = @plan.put_back(at)
