@@ -100,15 +100,30 @@ pub fn Picker.new(take plan: Plan) -> Picker {
   claim identical(result.plan, plan)
   claim result.first is none and result.proposal is none and result.typed.is_empty()
 
-  (offered, withheld) = offers(plan, none, "")
-  Picker { plan, offered, withheld }
+  with_fresh_list(plan)
+}
+
+// The only place where the list is made. It isn't a method, since a Picker can't be passed to one
+// while its list is out of date.
+fn with_fresh_list(
+  take plan: Plan,
+  first: PortId? = none,
+  take typed: Text = "",
+  take proposal: Jumper? = none,
+) -> Picker {
+  proved require if first is some(port) { plan.is_free(port) }
+  proved require if proposal is some(proposed) {
+    proposed.first == first and plan.can_accept(proposed)
+  }
+
+  (offered, withheld) = offers(plan, first, typed)
+  Picker { plan, first, proposal, typed, offered, withheld }
 }
 
 pub fn Picker.search(edit self, typed: Str) {
   claim identical(@plan, old @plan)
 
-  @typed = typed
-  (@offered, @withheld) = offers(@plan, @first, typed)
+  self = with_fresh_list(@plan, @first, typed, @proposal)
 }
 
 // Chooses the port at this position in `offered`, as the first end or else as the second.
@@ -134,8 +149,7 @@ pub fn Picker.choose(edit self, position: Size) {
   if @first is some(first) {
     @proposal = jumper.between(@plan.room, first, port)
   } else {
-    (@first, @typed) = (port, "")
-    (@offered, @withheld) = offers(@plan, port, "")
+    self = with_fresh_list(@plan, first: port)
   }
 }
 
@@ -145,8 +159,7 @@ pub fn Picker.accept(edit self) {
   claim old @proposal is some(accepted) and @plan.jumpers == old @plan.jumpers + [accepted]
 
   @plan.accept(@proposal else panic("there's a proposal"))
-  (@first, @proposal, @typed) = (none, none, "")
-  (@offered, @withheld) = offers(@plan, none, "")
+  self = Picker.new(@plan)
 }
 
 // Drops the latest of these that there is: the proposal, the typed text or the first end.
@@ -158,8 +171,7 @@ pub fn Picker.go_back(edit self) {
   } else if not @typed.is_empty() {
     @search("")
   } else {
-    @first = none
-    (@offered, @withheld) = offers(@plan, none, @typed)
+    self = Picker.new(@plan)
   }
 }
 
@@ -171,7 +183,7 @@ pub fn Picker.undo(edit self) -> Jumper? {
   }
 
   undone = @plan.undo()
-  (@offered, @withheld) = offers(@plan, @first, @typed)
+  self = with_fresh_list(@plan, @first, @typed, @proposal)
   undone
 }
 
@@ -187,7 +199,7 @@ pub fn Picker.take_out(edit self) -> Jumper? {
 
   [port] = search.matches(@plan.room, @typed).pointed_at else return none
   jumper = @plan.take_out(try @plan.find(port))
-  (@offered, @withheld) = offers(@plan, @first, @typed)
+  self = with_fresh_list(@plan, @first, @typed, @proposal)
   jumper
 }
 
@@ -222,7 +234,7 @@ pub fn Picker.put_back(edit self) -> Jumper {
   }
 
   jumper = @plan.put_back(at)
-  (@offered, @withheld) = offers(@plan, @first, @typed)
+  self = with_fresh_list(@plan, @first, @typed, @proposal)
   jumper
 }
 
