@@ -3,7 +3,7 @@ import extra/term_ui as ui
 import extra/tui { Style }
 import ./app { App }
 import ./jumper { Jumper }
-import ./reopening { Change, Obstacle }
+import ./reopening { Change, Difference, Obstacle, differences }
 import ./room { Room }
 import ./wording { along, mm, shortfall }
 import ./work_order { Entry }
@@ -36,23 +36,21 @@ fn item(change: Change, room: Room) {
     ui.column(padding: (2, 0), () => match change.now {
       :dropped(obstacle) =>
         ui.text("Dropped: {explain(obstacle, room)}.", style: Style { color: :red })
-      :kept(today) => differences(change.was, today)
+      :kept(today) => for difference in differences(change.was, today) {
+        show_difference(difference, change.was, today)
+      }
     })
   })
 }
 
-fn differences(was: Entry, today: Jumper) {
-  if today.length_mm != was.length_mm {
-    ui.text("Jumper: was {mm(was.length_mm)}, now {mm(today.length_mm)}")
-  }
-
-  if today.path_mm != was.path_mm {
-    ui.text("Tray path: was {mm(was.path_mm)}, now {mm(today.path_mm)}")
-  }
-
-  if along(today.route) != was.route {
-    ui.text("Old route: {was.route}")
-    ui.text("New route: {along(today.route)}")
+fn show_difference(difference: Difference, was: Entry, today: Jumper) {
+  match difference {
+    :length => ui.text("Jumper: was {mm(was.length_mm)}, now {mm(today.length_mm)}")
+    :tray_path => ui.text("Tray path: was {mm(was.path_mm)}, now {mm(today.path_mm)}")
+    :route => {
+      ui.text("Old route: {was.route}")
+      ui.text("New route: {along(today.route)}")
+    }
   }
 }
 

@@ -15,6 +15,9 @@ pub type Obstacle =
 
 pub type Outcome = kept(Jumper) | dropped(Obstacle)
 
+// What can be new in a jumper that's kept.
+pub type Difference = length | tray_path | route
+
 // One of the order's jumpers that isn't as it was. `number` is its number in the order.
 pub data Change { number: Int, was: Entry, now: Outcome }
 
@@ -154,9 +157,18 @@ fn is_change(was: Entry, now: Outcome) -> Bool {
   claim result == not (now is :kept(today) and is_as_written(was, today))
 
   :kept(today) = now else return true
-  today.length_mm != was.length_mm
-    or today.path_mm != was.path_mm
-    or along(today.route) != was.route
+  not differences(was, today).is_empty()
+}
+
+// This decides both whether a kept jumper is listed and what's listed under it.
+pub fn differences(was: Entry, today: Jumper) -> List<Difference> {
+  claim result.is_empty() == is_as_written(was, today)
+
+  var found = List<Difference>()
+  if today.length_mm != was.length_mm { found.push(:length) }
+  if today.path_mm != was.path_mm { found.push(:tray_path) }
+  if along(today.route) != was.route { found.push(:route) }
+  found
 }
 
 // The technician's side of it: a jumper that I'm not told about is in my plan just as the order has
