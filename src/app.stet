@@ -82,7 +82,7 @@ pub fn App.ends(self, jumper: Jumper) -> Text {
 
 pub fn App.search(edit self, typed: Str) {
   @picker.search(typed)
-  @start_list()
+  @reset_selection_and_notice()
 }
 
 // If what's typed points only at ports that aren't offered, says why the first of them isn't.
@@ -143,7 +143,7 @@ pub fn App.choose_selected(edit self) {
   }
 
   // Behind a proposal the list stays as it is, in case the technician goes back.
-  if @picker.proposal is none { @start_list() } else { @notice = none }
+  if @picker.proposal is none { @reset_selection_and_notice() } else { @notice = none }
 }
 
 fn explain(refusal: Refusal, room: Room) -> Text {
@@ -161,12 +161,12 @@ pub fn App.accept(edit self) {
 
   proposal = @picker.proposal else panic("there's a proposal")
   @picker.accept()
-  @start_list()
+  @reset_selection_and_notice()
   @notice = :done("Added {@ends(proposal)}, {mm(proposal.length_mm)}.")
 }
 
 pub fn App.go_back(edit self) {
-  if @picker.proposal is none { @start_list() }
+  if @picker.proposal is none { @reset_selection_and_notice() }
   @picker.go_back()
 }
 
@@ -183,17 +183,18 @@ pub fn App.undo(edit self) {
     return
   }
 
-  @start_list()
+  @reset_selection_and_notice()
   @notice = :done("Took back {@ends(undone)}.")
 }
 
 pub fn App.take_out(edit self) {
   spec before = old @picker.plan.jumpers
   claim @picker.typed == old @picker.typed and @picker.first == old @picker.first
-  claim (@notice is some(:done(_))) == any planned in before { (old @picker).names(planned) }
+  claim (@notice is some(:done(_)))
+    == any planned in before { (old @picker).points_at_end_of(planned) }
   claim @notice is some(:done(_)) or identical(@picker, old @picker)
   claim every at, planned in before {
-    if (old @picker).names(planned) { @picker.plan.is_without(old @picker.plan, at) }
+    if (old @picker).points_at_end_of(planned) { @picker.plan.is_without(old @picker.plan, at) }
   }
 
   jumper = @picker.take_out() else {
@@ -201,7 +202,7 @@ pub fn App.take_out(edit self) {
     return
   }
 
-  @start_list()
+  @reset_selection_and_notice()
   @notice = :done("Took out {@ends(jumper)}.")
 }
 
@@ -211,7 +212,9 @@ pub fn App.put_back(edit self) {
   claim (@notice is some(:done(_))) == (old @picker).can_put_back()
   claim if @notice is some(:done(_)) {
     every at in 0..(old @picker.plan.removed).size {
-      if (old @picker.plan).is_next(at) { @picker.plan.has_put_back(old @picker.plan, at) }
+      if (old @picker.plan).is_next_to_put_back(at) {
+        @picker.plan.has_put_back(old @picker.plan, at)
+      }
     }
   } else {
     identical(@picker, old @picker)
@@ -226,7 +229,7 @@ pub fn App.put_back(edit self) {
     return
   }
 
-  @start_list()
+  @reset_selection_and_notice()
   @notice = :done("Put back {@ends(jumper)}.")
 }
 
@@ -250,4 +253,4 @@ pub fn App.write_order(edit self) {
 }
 
 // When the offered ports change, the selection returns to the best match.
-fn App.start_list(edit self) { (@selected, @notice) = (0, none) }
+fn App.reset_selection_and_notice(edit self) { (@selected, @notice) = (0, none) }

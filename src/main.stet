@@ -33,7 +33,7 @@ const time_to_stop = 5s
 
 type Failure { message: LogLine }
 
-fn load(path: Path) -> Room {
+fn load_room(path: Path) -> Room {
   text = io.read_text(path) catch e { fail Failure { message: "can't read the plan file: {e}" } }
   plan_file.parse(text) catch e {
     fail Failure { message: "the plan file isn't valid: {system.unquoted_line(e.reason)}" }
@@ -109,7 +109,7 @@ fn run_on_screen(edit app: App) -> ui.Ending {
 }
 
 fn open(options: Options) -> App {
-  room = load(options.plan.path())
+  room = load_room(options.plan.path())
   order_path = options.order.path()
   reopened = if options.reopen { some(load_order(options.order)) } else { none }
   check_can_write(order_path, may_exist: options.reopen)

@@ -25,7 +25,7 @@ pub type Picker {
   claim tops_list(@plan, @first, @typed, @offered)
 
   // If it points only at ports that can't be, the first of them is withheld.
-  claim names_withheld(@plan, @first, @typed, @withheld)
+  claim withholds_right_port(@plan, @first, @typed, @withheld)
 
   // The list is never out of date.
   claim (@offered, @withheld) == offers(@plan, @first, @typed)
@@ -50,7 +50,7 @@ spec fn tops_list(plan: Plan, first: PortId?, typed: Str, offered: [PortId]) -> 
     or (offered.first() is some(top) and pointed_at.has(top))
 }
 
-spec fn names_withheld(plan: Plan, first: PortId?, typed: Str, withheld: PortId?) -> Bool {
+spec fn withholds_right_port(plan: Plan, first: PortId?, typed: Str, withheld: PortId?) -> Bool {
   pointed_at = search.matches(plan.room, typed).pointed_at
   match withheld {
     none => pointed_at.is_empty() or any port in pointed_at { is_offerable(plan, first, port) }
@@ -70,7 +70,8 @@ fn offers(plan: Plan, first: PortId?, typed: Str) -> (List<PortId>, PortId?) {
     result.0.has(port) or not is_offerable(plan, first, port)
   }
 
-  claim tops_list(plan, first, typed, result.0) and names_withheld(plan, first, typed, result.1)
+  claim tops_list(plan, first, typed, result.0)
+    and withholds_right_port(plan, first, typed, result.1)
 
   matches = search.matches(plan.room, typed)
   meant = offerable_among(plan, first, matches.pointed_at)
@@ -191,20 +192,22 @@ pub fn Picker.undo(edit self) -> Jumper? {
 pub fn Picker.take_out(edit self) -> Jumper? {
   spec before = old @plan.jumpers
   claim @typed == old @typed and @first == old @first
-  claim (result is not none) == any planned in before { (old self).names(planned) }
+  claim (result is not none) == any planned in before { (old self).points_at_end_of(planned) }
   claim if result is none { identical(self, old self) }
   claim every at, planned in before {
-    if (old self).names(planned) { result == planned and @plan.is_without(old @plan, at) }
+    if (old self).points_at_end_of(planned) {
+      result == planned and @plan.is_without(old @plan, at)
+    }
   }
 
   [port] = search.matches(@plan.room, @typed).pointed_at else return none
-  jumper = @plan.take_out(try @plan.find(port))
+  jumper = @plan.take_out(try @plan.position_of_jumper_with(port))
   self = with_fresh_list(@plan, @first, @typed, @proposal)
   jumper
 }
 
 // Whether the typed text points at exactly one port, and that's an end of this jumper.
-pub spec fn Picker.names(self, planned: Jumper) -> Bool {
+pub spec fn Picker.points_at_end_of(self, planned: Jumper) -> Bool {
   pointed_at = search.matches(@plan.room, @typed).pointed_at
   pointed_at.size == 1 and planned.has_end(pointed_at[0])
 }
@@ -218,7 +221,7 @@ pub fn Picker.put_back(edit self) -> Jumper {
   claim if fails { identical(self, old self) }
   claim if succeeds {
     every at, removal in old @plan.removed {
-      if (old @plan).is_next(at) {
+      if (old @plan).is_next_to_put_back(at) {
         result == removal.jumper and @plan.has_put_back(old @plan, at)
       }
     }
@@ -241,6 +244,8 @@ pub fn Picker.put_back(edit self) -> Jumper {
 // Whether some removed jumper has no end in the plan, and the latest such hasn't the first end.
 pub spec fn Picker.can_put_back(self) -> Bool {
   any at, removal in @plan.removed {
-    @plan.is_next(at) and @first != removal.jumper.first and @first != removal.jumper.second
+    @plan.is_next_to_put_back(at)
+      and @first != removal.jumper.first
+      and @first != removal.jumper.second
   }
 }

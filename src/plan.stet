@@ -85,7 +85,7 @@ pub fn Plan.accept(edit self, proposed: Jumper) {
 }
 
 // Returns the position of the jumper that has this port.
-pub fn Plan.find(self, port: PortId) -> Size? {
+pub fn Plan.position_of_jumper_with(self, port: PortId) -> Size? {
   claim every at, planned in @jumpers { (result == at) == planned.has_end(port) }
   claim if result is some(at) { at < @jumpers.size }
 
@@ -134,7 +134,7 @@ pub fn Plan.undo(edit self) -> Jumper? {
 
 // Returns the position in `removed` of the latest jumper that has no end in the plan.
 pub fn Plan.next_to_put_back(self) -> Size? {
-  claim every at in 0..@removed.size { (result == at) == @is_next(at) }
+  claim every at in 0..@removed.size { (result == at) == @is_next_to_put_back(at) }
   claim match result {
     some(at) => at < @removed.size
     none => every removal in @removed { @uses_an_end_of(removal.jumper) }
@@ -146,7 +146,7 @@ pub fn Plan.next_to_put_back(self) -> Size? {
 }
 
 // Whether the removed jumper at this position has no end in the plan, and each later one has.
-pub spec fn Plan.is_next(self, at: Int) -> Bool {
+pub spec fn Plan.is_next_to_put_back(self, at: Int) -> Bool {
   0 <= at < @removed.size
     and not @uses_an_end_of(@removed[at].jumper)
     and every later in at + 1..@removed.size { @uses_an_end_of(@removed[later].jumper) }
