@@ -141,12 +141,32 @@ test "a plan that wasn't written is printed, however the session ends" {
   expect Stdout.out.ends_with(work_order.text(plan_with([("R1-PP1-P2", "R2-PP1-P1")])))
 }
 
-test "README.md's example gives the jumper that it says" {
+test "README.md's examples write the order that it shows, reopen it and plan around it" {
   run_as_written()
-  Fs.files["room.json"] = example_text().into_bytes()
+  put_file("room.json", example_text())
   Stdin.after(1s, "r12 pp3 17\rr23 p5\r\r{write}{quit}")
   expect main() == 0
-  expect Fs.files["order.txt"].contains("R12-PP3-P17  R23-PP1-P5  7,000 mm   5,250 mm")
+  expect Fs.files["order.txt"] == """
+    Work order: 1 jumper
+    Slack: 300 mm at each end
+
+    No.  From         To            Jumper  Tray path  Route
+      1  R12-PP3-P17  R23-PP1-P5  7,000 mm   5,250 mm  R12 > R13 > East > R23
+
+    Take from stock
+    1 x  7,000 mm
+
+    """
+
+  (command_line, reason) = each(
+    ("room.json order.txt --reopen", "already in the plan"),
+    ("room.json tuesday.txt order.txt", "reserved by order.txt"),
+    ("room.json order.txt order.txt --reopen", "already in the plan"),
+  )
+  Env.arguments = command_line.words().map(word => copy word)
+  Stdin.after(1s, "r12 pp3 17{redraw}")
+  Stdin.after(2s, quit)
+  expect main() == 0 and has_shown("R12-PP3-P17 is {reason}.")
 }
 
 // Sets up the room in examples/ and mon.txt, and gives this command line.
