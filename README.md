@@ -63,7 +63,7 @@ Ctrl-R puts back the jumper that you last took out or undid in this session. It 
 Ctrl-R passes over any jumper that has an end in your plan, and puts back the latest that hasn't. Those that it passes over are remembered in their order, and can go back once their ports are free. If it passes over them all, it says what's in the way of the latest. It's also refused if the jumper that would go back has your first end. In that case, drop the first end with Esc and try again.
 
 ## From one day to the next
-The whole command line is `tmp/main PLAN ORDER [OTHER ...] [--reopen]`. Both examples here use the order.txt that you wrote above.
+The whole command line is `tmp/main PLAN ORDER [OTHER ...] [--reopen]`. The examples here use the order.txt that you wrote above.
 
 ### Adding to an order
 
