@@ -1,4 +1,4 @@
-// Which ports a text points at, by README.md's three tests. search.stet puts them in order.
+// Which ports a text points at, by README.md's three tests. search.stet ranks those ports.
 import unicode
 import extra/fuzzy { Query }
 import ./matching { cut_at_number, has_number, has_typed_digits, query }

@@ -41,8 +41,9 @@ fn Ranking.new(room: Room, typed: Str) -> Ranking {
 
   // That query runs the fragments together, so by itself it would take "pp1 2" for PP12.
   numbers = numbers_in(typed)
-  with_numbers =
-    in_order.filter(port => not numbers.is_empty() and has_numbers(room.label(port), numbers))
+  with_numbers = in_order.filter(
+    port => not numbers.is_empty() and has_numbers_in_order(room.label(port), numbers)
+  )
   var best_first = Set.of(with_numbers)
   best_first.extend(in_order)
   if typed.contains(" ") { best_first.extend(best_matches(room, query(typed))) }
@@ -58,7 +59,7 @@ fn best_matches(room: Room, wanted: Query) -> List<PortId> {
 }
 
 // Whether these are among the label's numbers, in order. P02 has the number 2, but P12 doesn't.
-fn has_numbers(label: Str, numbers: [Str]) -> Bool {
+fn has_numbers_in_order(label: Str, numbers: [Str]) -> Bool {
   var matched = 0
   for number in numbers_in(label) {
     if numbers.get(matched) is some(typed) and has_same_value(number, typed) { matched += 1 }
